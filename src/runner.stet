@@ -1,0 +1,99 @@
+// How one runner moves. Distances are in hundredths of a foot along the base path, and time is in
+// ticks.
+
+pub const ticks_per_second = 20
+
+// The distance from one base to the next.
+pub const leg = 9000
+
+// The most that a runner can speed up or slow down in a tick.
+pub const acceleration = 8
+
+// 0 is the batter's box, and 4 is home plate at the end of the trip.
+pub type Base = Int where 0 <= it <= 4
+pub type Spot = Int where 0 <= it <= 4 * leg
+pub type Speed = Int where 110 <= it <= 140
+type Velocity = Int where -140 <= it <= 140
+
+pub data Runner {
+  top_speed: Speed,
+  spot: Spot,
+  velocity: Velocity = 0,
+  // A runner who has no goal pulls up between bases.
+  goal: Base?,
+}
+
+pub fn Runner.new(base: Base, top_speed: Speed) -> Runner {
+  Runner { top_speed, spot: base * leg, goal: base }
+}
+
+pub fn Runner.is_on_base(self) -> Bool { @spot % leg == 0 }
+
+// The base that the runner is on, or else the one behind.
+pub fn Runner.last_base(self) -> Base { @spot / leg }
+
+pub fn Runner.next_base(self) -> Base { min(@last_base() + 1, 4) }
+
+// Heads for the next base, or for one more if the runner is already on the way.
+pub fn Runner.send(edit self) {
+  @goal = if @goal is some(goal) and goal >= @next_base() { min(goal + 1, 4) } else { @next_base() }
+}
+
+// Calls off any extra bases. If there are none, the runner pulls up.
+pub fn Runner.hold(edit self) {
+  @goal = if @is_on_base() {
+    @last_base()
+  } else if @goal is some(goal) and goal > @next_base() {
+    @next_base()
+  } else {
+    none
+  }
+}
+
+// Moves for one tick, staying between `low` and `high`.
+pub fn Runner.step(edit self, low: Spot, high: Spot) {
+  require low <= @spot <= high
+  claim low <= @spot <= high
+
+  // Nobody gets up to speed at once, in either direction.
+  claim min(old @velocity, 0) - acceleration
+    <= @spot - old @spot
+    <= max(old @velocity, 0) + acceleration
+
+  // Only a base or a teammate stops a runner short. Otherwise, it takes time to slow down too.
+  claim @is_on_base()
+    or @spot == low
+    or @spot == high
+    or (@velocity - old @velocity).abs() <= acceleration
+  claim @velocity == @spot - old @spot or (@velocity == 0 and @is_on_base())
+
+  wanted = if @goal is some(goal) { (goal * leg - @spot).sign() * @top_speed } else { 0 }
+  stride = wanted.clamp(@velocity - acceleration, @velocity + acceleration)
+  stop = @stopping_base(stride) * leg
+  reached = if stride > 0 {
+    min(@spot + stride, min(stop, high))
+  } else {
+    max(@spot + stride, max(stop, low))
+  }
+
+  @velocity = if reached == stop { 0 } else { reached - @spot }
+  @spot = reached
+  if @goal is none and @is_on_base() { @goal = @last_base() }
+}
+
+// A runner slides to a stop at the first base in the way, unless the goal lies beyond it.
+fn Runner.stopping_base(self, stride: Int) -> Base {
+  if stride > 0 { return max(@next_base(), @goal else 0) }
+  min(max(@spot - 1, 0) / leg, @goal else 4)
+}
+
+// How long it would take to reach `base` if the runner were told to now, with nobody in the way.
+pub fn Runner.ticks_to(self, base: Base) -> Size {
+  var trial = Runner { ..self, goal: base }, ticks: Size = 0
+  while trial.spot != base * leg {
+    trial.step(0, 4 * leg)
+    ticks += 1
+  }
+
+  ticks
+}
