@@ -1,0 +1,170 @@
+// The rules of the base paths for one play: who is forced, who is safe, who is out and who scores.
+// This module knows nothing about fielders, and is only told what they do with the ball.
+import ./runner { Base, Runner, Speed, Spot, leg }
+
+// A runner is known by the base where they began the play, so the batter is 0.
+pub type Origin = Int where 0 <= it <= 3
+pub type Outs = Int where 0 <= it <= 3
+
+pub type Order = send | hold | turn_back
+pub type Flight = in_air | caught | down
+pub type Status = absent | running | out | home
+
+// Runners keep this far apart, except to reach a base.
+const elbow_room = 800
+
+pub data Entry { status: Status, runner: Runner, must_tag_up: Bool = false }
+
+pub type Bases {
+  pub readonly entries: [Entry; 4],
+  pub readonly flight: Flight = :in_air,
+  pub readonly outs: Outs,
+}
+  // Nobody passes a teammate or shares a spot with one.
+  claim every behind in 0..4 {
+    every ahead in 0..4 {
+      if behind < ahead
+          and @entries[behind].status is :running
+          and @entries[ahead].status is :running {
+        @entries[behind].runner.spot < @entries[ahead].runner.spot
+      }
+    }
+  }
+  claim every who in 0..4 { @entries[who].runner.spot >= who * leg }
+
+// Starts a play as the ball leaves the bat. `on_base` has the speeds of those on first to third.
+pub fn Bases.new(outs: Outs, batter: Speed, on_base: [Speed?; 3]) -> Bases {
+  require outs < 3
+
+  batting = Entry { status: :running, runner: Runner { ..Runner.new(0, batter), goal: 1 } }
+  Bases {
+    entries: [
+      batting,
+      starting_on(1, on_base[0]),
+      starting_on(2, on_base[1]),
+      starting_on(3, on_base[2]),
+    ],
+    outs,
+  }
+}
+
+fn starting_on(base: Base, speed: Speed?) -> Entry {
+  Entry {
+    status: if speed is none { :absent } else { :running },
+    runner: Runner.new(base, speed else 110),
+  }
+}
+
+pub fn Bases.is_running(self, who: Origin) -> Bool { @entries[who].status is :running }
+
+pub fn Bases.runner(self, who: Origin) -> Runner { @entries[who].runner }
+
+// The rule book's own wording: the batter must get to first, and any other runner loses their base
+// only to the one just behind.
+spec fn has_lost_base(entries: [Entry; 4], who: Int) -> Bool {
+  if who < 0 or who > 3 { return false }
+  entries[who].status is :running and (who == 0 or has_lost_base(entries, who - 1))
+}
+
+pub fn Bases.is_forced(self, who: Origin) -> Bool {
+  claim result == (has_lost_base(@entries, who) and @entries[who].runner.spot < (who + 1) * leg)
+
+  @runner(who).last_base() == who and @entries[..who + 1].all(entry => entry.status is :running)
+}
+
+// Whether the runner is standing on a base that's theirs.
+pub fn Bases.is_safe(self, who: Origin) -> Bool {
+  @is_running(who)
+    and @runner(who).is_on_base()
+    and not @is_forced(who)
+    and not @entries[who].must_tag_up
+}
+
+// A base that's been reached is never given up, unless it was reached before a catch.
+pub fn Bases.base_to_return_to(self, who: Origin) -> Base {
+  is_provisional = @entries[who].must_tag_up or (@flight is :in_air and who > 0)
+  if is_provisional { who } else { @runner(who).last_base() }
+}
+
+pub fn Bases.give_order(edit self, who: Origin, order: Order) {
+  if not @is_running(who) { return }
+  behind = @base_to_return_to(who)
+  edit runner = @entries[who].runner
+  match order {
+    :send => runner.send()
+    :hold => runner.hold()
+    :turn_back => runner.goal = behind
+  }
+}
+
+// Runners who are forced set off by themselves, though they can still be told otherwise.
+pub fn Bases.land_ball(edit self) {
+  require @flight is :in_air
+
+  @flight = :down
+  for who in 0..4 {
+    if @is_forced(who) {
+      @entries[who].runner.goal = max(@runner(who).goal else 0, who + 1)
+    }
+  }
+}
+
+// The batter is out, and runners who have left their bases start back to tag up.
+pub fn Bases.catch_ball(edit self) {
+  require @flight is :in_air and @outs < 3
+
+  @flight = :caught
+  @entries[0].status = :out
+  @outs += 1
+  for who in 1..4 {
+    edit entry = @entries[who]
+    if entry.status is :running and entry.runner.spot > who * leg {
+      entry.must_tag_up = true
+      entry.runner.goal = who
+    }
+  }
+}
+
+// Moves every runner for one tick. Nobody moves after the third out.
+pub fn Bases.step(edit self) {
+  if @outs == 3 { return }
+  @move(3)
+  @move(2)
+  @move(1)
+  @move(0)
+}
+
+fn Bases.move(edit self, who: Origin) {
+  if not @is_running(who) { return }
+  (low, high) = @room(who)
+  @entries[who].runner.step(low, high)
+
+  behind = @base_to_return_to(who)
+  edit entry = @entries[who]
+  if entry.runner.goal is some(goal) and goal < behind { entry.runner.goal = behind }
+  if entry.runner.spot == who * leg { entry.must_tag_up = false }
+
+  // Until the ball is known to be good, a runner who gets to the plate waits there.
+  if entry.runner.spot == 4 * leg and not entry.must_tag_up and @flight is not :in_air {
+    entry.status = :home
+  }
+}
+
+// The stretch of the base path that a runner can use without crowding a teammate.
+fn Bases.room(self, who: Origin) -> (Spot, Spot) {
+  spot = @runner(who).spot
+  var low: Spot = @base_to_return_to(who) * leg, high: Spot = 4 * leg
+  for other in 0..4 {
+    if not @is_running(other) { continue }
+    theirs = @runner(other).spot
+    if other < who {
+      low = max(low, min(spot, min(theirs + elbow_room, (theirs / leg + 1) * leg)))
+    }
+
+    if other > who {
+      high = min(high, max(spot, max(theirs - elbow_room, (theirs - 1) / leg * leg)))
+    }
+  }
+
+  (low, high)
+}

@@ -1,0 +1,79 @@
+fn Bases.run(edit self, ticks: Int) {
+  for _ in 0..ticks { @step() }
+}
+
+fn Bases.forced(self) -> List<Int> { [0, 1, 2, 3].filter(who => @is_forced(who)) }
+
+fn ball_down(outs: Outs, on_base: [Speed?; 3]) -> Bases {
+  var bases = Bases.new(outs, 125, on_base)
+  bases.land_ball()
+  bases
+}
+
+test "a force reaches only as far as the first open base" {
+  expect ball_down(0, [none, 125, 125]).forced() == [0]
+  expect ball_down(0, [125, none, 125]).forced() == [0, 1]
+  expect ball_down(0, [125, 125, 125]).forced() == [0, 1, 2, 3]
+}
+
+test "only forced runners set off when the ball lands, and the force ends at the next base" {
+  var bases = ball_down(0, [125, none, 125])
+  expect not bases.is_safe(1) and bases.is_safe(3)
+  bases.run(100)
+  expect bases.entries.map(entry => entry.runner.last_base()) == [1, 2, 2, 3]
+  expect bases.forced().is_empty() and bases.is_safe(0) and bases.is_safe(1)
+}
+
+test "a fast runner stays behind a slow one, and can't join them on a base" {
+  var bases = ball_down(0, [140, 110, none])
+  bases.give_order(1, :send)
+  bases.run(300)
+  expect bases.runner(2).spot == 3 * leg and bases.runner(1).spot == 3 * leg - elbow_room
+}
+
+test "a teammate just past a base doesn't keep a runner off it" {
+  var bases = ball_down(0, [125, none, none])
+  bases.run(5)
+  bases.give_order(1, :hold)
+  bases.run(200)
+  expect bases.runner(1).spot < leg + elbow_room and bases.is_safe(0)
+}
+
+test "a catch lifts the force, and sends back those who left" {
+  var bases = Bases.new(0, 125, [125, 125, none])
+  bases.give_order(2, :send)
+  bases.run(100)
+  bases.catch_ball()
+  expect bases.outs == 1 and bases.forced().is_empty()
+  expect bases.is_safe(1) and not bases.is_safe(2)
+  bases.run(100)
+  expect bases.is_safe(2) and bases.runner(2).spot == 2 * leg
+}
+
+test "a runner who reaches the plate under a fly ball scores only if it lands" {
+  var bases = Bases.new(0, 125, [none, none, 125])
+  bases.give_order(3, :send)
+  bases.run(100)
+  expect bases.is_running(3)
+
+  var caught = copy bases
+  caught.catch_ball()
+  caught.give_order(3, :send)
+  caught.run(100)
+  expect caught.is_running(3)
+
+  bases.land_ball()
+  bases.step()
+  expect bases.entries[3].status is :home
+}
+
+test "turning back doesn't give up a base, even one reached by momentum" {
+  var bases = ball_down(0, [none, 125, none])
+  bases.give_order(2, :send)
+  bases.run(77)
+  bases.give_order(2, :turn_back)
+  bases.run(50)
+  bases.give_order(2, :turn_back)
+  bases.run(50)
+  expect bases.runner(2).spot == 3 * leg
+}
