@@ -9,6 +9,7 @@ pub type Outs = Int where 0 <= it <= 3
 pub type Order = send | hold | turn_back
 pub type Flight = in_air | caught | down
 pub type Status = absent | running | out | home
+pub type Fate = safe(Base) | out | home
 
 // Runners keep this far apart, except to reach a base.
 const elbow_room = 800
@@ -19,6 +20,8 @@ pub type Bases {
   pub readonly entries: [Entry; 4],
   pub readonly flight: Flight = :in_air,
   pub readonly outs: Outs,
+  // If the third out is a force, no run on the play counts.
+  pub readonly ended_by_force: Bool = false,
 }
   // Nobody passes a teammate or shares a spot with one.
   claim every behind in 0..4 {
@@ -167,4 +170,57 @@ fn Bases.room(self, who: Origin) -> (Spot, Spot) {
   }
 
   (low, high)
+}
+
+// The base where the ball alone would put this runner out, with no need for a tag.
+pub fn Bases.base_owed(self, who: Origin) -> Base? {
+  if @is_forced(who) { return who + 1 }
+  if @is_running(who) and @entries[who].must_tag_up { who } else { none }
+}
+
+// A fielder with the ball tags the runner, or the base that they owe. Returns whether they're out.
+pub fn Bases.put_out(edit self, who: Origin) -> Bool {
+  if @outs == 3 or not @is_running(who) or @is_safe(who) { return false }
+  @ended_by_force = @outs == 2 and @is_forced(who)
+  @entries[who].status = :out
+  @outs += 1
+  true
+}
+
+// Whether the runners have nothing more to do, unless they're given a new order.
+pub fn Bases.is_settled(self) -> Bool {
+  @outs == 3 or (@flight is not :in_air and [0, 1, 2, 3].all(who => @is_at_rest(who)))
+}
+
+fn Bases.is_at_rest(self, who: Origin) -> Bool {
+  runner = @runner(who)
+  not @is_running(who) or (@is_safe(who) and runner.goal == runner.last_base())
+}
+
+pub fn Bases.runs(self) -> Size {
+  if @ended_by_force { 0 } else { @entries.count(entry => entry.status is :home) }
+}
+
+// How the play ended for a runner, or none if nobody began there.
+pub fn Bases.fate(self, who: Origin) -> Fate? {
+  require @is_settled()
+
+  match @entries[who].status {
+    :absent => none
+    :out => :out
+    :home => :home
+    :running => :safe(@final_base(who))
+  }
+}
+
+// The third out can catch runners between bases. Each then gets the last base they touched, or the
+// nearest one that leaves room for their teammates.
+fn Bases.final_base(self, who: Origin) -> Base {
+  var base = 0, runners_ahead = 0
+  for other in 0..4 {
+    if not @is_running(other) { continue }
+    if other <= who { base = max(base + 1, @base_to_return_to(other)) } else { runners_ahead += 1 }
+  }
+
+  min(base, 3 - runners_ahead)
 }

@@ -77,3 +77,67 @@ test "turning back doesn't give up a base, even one reached by momentum" {
   bases.run(50)
   expect bases.runner(2).spot == 3 * leg
 }
+
+fn Bases.fates(self) -> List<Fate?> { [0, 1, 2, 3].map(who => @fate(who)) }
+
+test "putting out a runner lifts the force on those ahead, but not on those behind" {
+  var bases = ball_down(0, [125, 125, 125])
+  expect bases.base_owed(2) == 3
+  expect bases.put_out(1)
+  expect bases.forced() == [0] and bases.base_owed(2) is none
+  expect not bases.put_out(2)
+}
+
+test "a forced runner isn't safe on the base they must leave" {
+  var bases = ball_down(0, [125, none, none])
+  expect bases.runner(1).is_on_base() and bases.put_out(1)
+}
+
+test "a runner who left early owes the base they left, even from the next one" {
+  var bases = Bases.new(0, 125, [none, 125, none])
+  bases.give_order(2, :send)
+  bases.run(100)
+  bases.catch_ball()
+  expect bases.runner(2).spot == 3 * leg and bases.base_owed(2) == 2
+  expect bases.put_out(2) and bases.fates() == [:out, none, :out, none]
+}
+
+test "a run doesn't count if the third out is a force, however late" {
+  var bases = ball_down(2, [110, none, 140])
+  bases.give_order(3, :send)
+  bases.run(78)
+  expect bases.runs() == 1 and bases.put_out(1)
+  expect bases.runs() == 0 and bases.fates() == [:safe(1), :out, none, :home]
+}
+
+test "a run counts if it beats a third out that's a tag" {
+  var bases = ball_down(2, [none, none, 140])
+  bases.give_order(3, :send)
+  bases.give_order(0, :send)
+  bases.run(100)
+  expect bases.put_out(0) and bases.runs() == 1
+}
+
+test "after the third out, nobody scores or is put out, and the rest get separate bases" {
+  var bases = ball_down(2, [140, 140, 110])
+  for who in 0..4 { bases.give_order(who, :send) }
+  bases.give_order(3, :hold)
+  bases.give_order(3, :send)
+  bases.run(40)
+  bases.give_order(3, :hold)
+  bases.run(60)
+  expect bases.runner(2).spot > 3 * leg and bases.put_out(0)
+  bases.give_order(3, :send)
+  bases.run(100)
+  expect not bases.put_out(3)
+  expect bases.runs() == 0 and bases.fates() == [:out, :safe(1), :safe(2), :safe(3)]
+}
+
+test "a play isn't settled while a runner is off base or about to go" {
+  var bases = ball_down(0, [none, 125, none])
+  expect not bases.is_settled()
+  bases.run(100)
+  expect bases.is_settled() and bases.fates() == [:safe(1), none, :safe(2), none]
+  bases.give_order(2, :send)
+  expect not bases.is_settled()
+}
