@@ -1,0 +1,21 @@
+import random
+
+const liner = Hit { kind: :liner, angle: -15.0, carry: 200.0, hang: 40, roll: 3.0 }
+
+fn feet_from_home(hit: Hit, tick: Size) -> F64 {
+  hit.point_at(tick).distance_to(field.base_point(0))
+}
+
+test "a ball flies, lands and rolls to a stop" {
+  expect [0, 20, 40, 90, 500].map(tick => feet_from_home(liner, tick).round())
+    == [0.0, 100.0, 200.0, 275.0, 275.0]
+  expect liner.height_at(20) > 15.0 and liner.height_at(40) == 0.0
+  expect liner.description() == "a line drive to left center"
+}
+
+test "every hit stays fair and inside the wall" (seed: Int, tick: u8) {
+  var rng = random.new(seed)
+  hit = Hit.random(edit rng)
+  expect hit.point_at(tick).angle().abs() < 45.0
+  expect feet_from_home(hit, tick) <= wall_distance(hit.angle) + 0.001
+}
