@@ -1,0 +1,43 @@
+fn race(who: Origin, ball_time: Size, runner_time: Size) -> Race {
+  Race { who, base: who + 1, ball_time, runner_time }
+}
+
+fn chosen(races: [Race]) -> Origin? { best_race(races)?.who }
+
+test "nobody is thrown at unless the ball gets there first" {
+  expect chosen([]) is none
+  expect chosen([race(0, 30, 30), race(3, 40, 20)]) is none
+  expect chosen([race(0, 30, 31), race(3, 40, 20)]) == 0
+}
+
+test "of two sure outs, the lead runner is chosen" {
+  expect chosen([race(0, 10, 60), race(3, 20, 32)]) == 3
+}
+
+test "a sure out on the batter draws the throw from a close play at the plate" {
+  expect chosen([race(0, 10, 22), race(3, 20, 31)]) == 0
+}
+
+test "of two close plays, the better one is chosen" {
+  expect chosen([race(0, 10, 15), race(3, 20, 24)]) == 0
+}
+
+test "a fielder doesn't throw the ball away from a runner who is sliding into the tag" {
+  expect chosen([race(0, 10, 60), race(3, 0, 2)]) == 3
+}
+
+test "with two out, a sure force comes first" {
+  expect chosen([Race { ..race(0, 10, 30), cancels_runs: true }, race(3, 10, 60)]) == 0
+}
+
+test "each runner is timed to the base that they owe or are heading for" {
+  var bases = Bases.new(0, 125, [none, 125, 125])
+  defense = Defense.new([:average; 9])
+  bases.land_ball()
+  bases.give_order(3, :send)
+  for _ in 0..20 { bases.step() }
+
+  races = [0, 1, 2, 3].map(who => race_with(bases, defense, :pitcher, who))
+  expect races == [race(0, 21, 60), none, none, race(3, 23, 60)]
+  expect base_to_guard(bases) == 3
+}
