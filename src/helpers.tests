@@ -1,0 +1,37 @@
+// Set plays, and a way to run them.
+import arrays
+import ./bases { Bases, Fate, Order, Origin, Outs }
+import ./hit { Hit }
+import ./play { Play }
+import ./runner
+
+pub const grounder_to_short = Hit { kind: :grounder, angle: -17.0, carry: 15.0, hang: 3, roll: 5.5 }
+pub const single_to_left = Hit { kind: :liner, angle: -22.0, carry: 190.0, hang: 32, roll: 3.4 }
+pub const deep_fly = Hit { kind: :fly, angle: 3.0, carry: 305.0, hang: 90, roll: 1.5 }
+
+// An order, and the tick at which it's given.
+pub data Cue { tick: Int, who: Origin, order: Order }
+
+pub fn at(tick: Int, who: Origin, order: Order) -> Cue { Cue { tick, who, order } }
+
+// Everyone has average legs and an average arm.
+pub fn set_up(hit: Hit, outs: Outs, occupied: [Int]) -> Play {
+  on_base =
+    arrays.map([1, 2, 3], base => if occupied.has(base) { runner.Speed.of(125) } else { none })
+  Play.new(hit, Bases.new(outs, 125, on_base), [:average; 9])
+}
+
+pub fn finish(take play: Play, cues: [Cue]) -> Play {
+  while not play.is_over {
+    for cue in cues {
+      if cue.tick == play.tick { play.give_order(cue.who, cue.order) }
+    }
+
+    play.step()
+    expect play.tick < 2000
+  }
+
+  play
+}
+
+pub fn fates(play: Play) -> List<Fate?> { [0, 1, 2, 3].map(who => play.bases.fate(who)) }

@@ -1,0 +1,213 @@
+// One play, from the crack of the bat until the ball is dead.
+import ./bases { Bases, Order, Origin }
+import ./choice { Race, base_to_guard, best_race, race_with, tag_time }
+import ./field { Point, base_point, path_point }
+import ./fielders { Arm, Defense, Pickup, Position, Throw, reach, transfer_time }
+import ./hit { Hit }
+import ./runner { Base, Spot }
+
+// These are in ticks.
+const infield_gather_time = 6
+const outfield_gather_time = 14
+const time_to_call_time = 15
+
+pub type Out = forced(Base) | doubled_off(Base) | tagged(Spot)
+
+pub type Event =
+  | caught(Position)
+  | fielded(Position)
+  // With no race, the ball is just being returned to the infield.
+  | threw(Position, Throw, Base, Race?)
+  | carried(Position, Race)
+  | chased(Position, Origin)
+  | put_out(Position, Origin, Out)
+  // The second runner is the one that the fielders were after instead.
+  | scored(Origin, Origin?)
+
+pub data Happening { tick: Size, event: Event }
+
+// What the fielder with the ball is doing.
+pub type Plan = look | wind_up(Throw) | carry(Base) | chase(Origin)
+
+// The fielder caught the ball at `since`, and sticks to the plan until `until`.
+pub data Grip { by: Position, since: Size, plan: Plan, until: Size }
+
+pub data Toss { throw: Throw, from: Point, released: Size }
+
+pub type Ball = batted(Pickup) | held(Grip) | thrown(Toss)
+
+pub type Play {
+  pub readonly hit: Hit,
+  pub readonly bases: Bases,
+  pub readonly defense: Defense,
+  pub readonly ball: Ball,
+  pub readonly tick: Size = 0,
+  // The runner that the fielders are after.
+  pub readonly quarry: Origin? = none,
+  pub readonly log: List<Happening> = [],
+  pub readonly is_over: Bool = false,
+  quiet_ticks: Size = 0,
+}
+  claim if @is_over { @bases.is_settled() }
+
+pub fn Play.new(hit: Hit, bases: Bases, arms: [Arm; 9]) -> Play {
+  var defense = Defense.new(arms)
+  pickup = defense.react_to(hit)
+  Play { hit, bases, defense, ball: :batted(pickup) }
+}
+
+pub fn Play.give_order(edit self, who: Origin, order: Order) {
+  if not @is_over { @bases.give_order(who, order) }
+}
+
+pub fn Play.ball_point(self) -> Point {
+  match @ball {
+    :batted(_) => @hit.point_at(@tick)
+    :held(grip) => @defense.point(grip.by)
+    :thrown(toss) =>
+      toss.from.part_way_to(toss.throw.to, F64(@tick - toss.released) / F64(toss.throw.flight))
+  }
+}
+
+// The runners move before the ball does, so a tie goes to the runner.
+pub fn Play.step(edit self) {
+  if @is_over { return }
+  @tick += 1
+  @move_runners()
+  @defense.step(@tick)
+  @move_ball()
+  if @ball is :held(grip) { @use_ball(grip) }
+
+  is_ball_in = @ball is :held(grip) and @defense.point(grip.by).is_in_infield()
+  @quiet_ticks = if is_ball_in and @bases.is_settled() { @quiet_ticks + 1 } else { 0 }
+  can_anyone_run = @bases.outs < 3 and [0, 1, 2, 3].any(who => @bases.is_running(who))
+  @is_over = @bases.is_settled() and (not can_anyone_run or @quiet_ticks >= time_to_call_time)
+}
+
+fn Play.record(edit self, event: Event) { @log.push(Happening { tick: @tick, event }) }
+
+fn Play.move_runners(edit self) {
+  before = @bases
+  @bases.step()
+  for who in reverse 0..4 {
+    if before.is_running(who) and not @bases.is_running(who) {
+      @record(:scored(who, if @quarry == who { none } else { @quarry }))
+    }
+  }
+}
+
+fn Play.move_ball(edit self) {
+  match @ball {
+    :batted(pickup) => {
+      if @tick == @hit.hang and not pickup.is_catch { @bases.land_ball() }
+      if @tick == pickup.tick { @pick_up(pickup) }
+    }
+    :thrown(toss) => if @tick == toss.released + toss.throw.flight {
+      @take_ball(toss.throw.receiver, transfer_time)
+    }
+    :held(_) => {}
+  }
+}
+
+fn Play.pick_up(edit self, pickup: Pickup) {
+  if pickup.is_catch { @bases.catch_ball() }
+  @record(if pickup.is_catch { :caught(pickup.by) } else { :fielded(pickup.by) })
+  @take_ball(
+    pickup.by,
+    if pickup.point.is_in_infield() { infield_gather_time } else { outfield_gather_time },
+  )
+}
+
+fn Play.take_ball(edit self, by: Position, gather_time: Size) {
+  @defense.pull_up(by)
+  @ball = :held(Grip { by, since: @tick, plan: :look, until: @tick + gather_time })
+}
+
+fn Play.use_ball(edit self, grip: Grip) {
+  if grip.plan is :wind_up(throw) {
+    if @tick == grip.until {
+      @ball = :thrown(Toss { throw, from: @defense.point(grip.by), released: @tick })
+    }
+
+    return
+  }
+
+  @make_outs(grip)
+  if @bases.outs < 3 and @tick >= grip.until { @decide(grip) }
+}
+
+// Lead runners come first, while the force on them still holds.
+fn Play.make_outs(edit self, grip: Grip) {
+  for who in reverse 0..4 {
+    out = @out_in_reach(grip, who) else continue
+    if @bases.put_out(who) { @record(:put_out(grip.by, who, out)) }
+  }
+}
+
+fn Play.out_in_reach(self, grip: Grip, who: Origin) -> Out? {
+  holder = @defense.point(grip.by)
+  if @bases.base_owed(who) is some(base) and holder.distance_to(base_point(base)) <= reach {
+    return if @bases.is_forced(who) { :forced(base) } else { :doubled_off(base) }
+  }
+
+  spot = @bases.runner(who).spot
+  if @tick >= grip.since + tag_time and holder.distance_to(path_point(spot)) <= reach {
+    :tagged(spot)
+  } else {
+    none
+  }
+}
+
+fn Play.decide(edit self, grip: Grip) {
+  races = [0, 1, 2, 3].filter_map(who => race_with(@bases, @defense, grip.by, who))
+  if best_race(races) is some(race) { return @go_after(grip, race) }
+
+  @quarry = none
+  if not @defense.point(grip.by).is_in_infield() { return @return_ball(grip) }
+
+  // A runner who lingers too near a base to be thrown out is run back to it.
+  if races.last_where(race => @bases.runner(race.who).velocity == 0) is some(race) {
+    return @chase(grip, race.who)
+  }
+
+  @defense.pull_up(grip.by)
+  @adopt(grip, :look, 1)
+}
+
+fn Play.go_after(edit self, grip: Grip, race: Race) {
+  @quarry = race.who
+  if race.is_cut_off() { return @chase(grip, race.who) }
+
+  delivery = @defense.delivery(grip.by, race.base)
+  if delivery.throw is some(throw) { return @wind_up(grip, throw, race.base, race) }
+  if grip.plan != :carry(race.base) { @record(:carried(grip.by, race)) }
+  @defense.leave_post(grip.by, base_point(race.base))
+  @adopt(grip, :carry(race.base), delivery.ticks)
+}
+
+fn Play.return_ball(edit self, grip: Grip) {
+  base = base_to_guard(@bases)
+  if @defense.delivery(grip.by, base).throw is some(throw) {
+    return @wind_up(grip, throw, base, none)
+  }
+
+  @defense.leave_post(grip.by, base_point(base))
+  @adopt(grip, :carry(base), 1)
+}
+
+fn Play.wind_up(edit self, grip: Grip, throw: Throw, base: Base, race: Race?) {
+  @record(:threw(grip.by, throw, base, race))
+  @defense.pull_up(grip.by)
+  @adopt(grip, :wind_up(throw), throw.wind_up)
+}
+
+fn Play.chase(edit self, grip: Grip, who: Origin) {
+  @quarry = who
+  if grip.plan != :chase(who) { @record(:chased(grip.by, who)) }
+  @defense.leave_post(grip.by, path_point(@bases.runner(who).spot))
+  @adopt(grip, :chase(who), 1)
+}
+
+fn Play.adopt(edit self, grip: Grip, plan: Plan, ticks: Size) {
+  @ball = :held(Grip { ..grip, plan, until: @tick + ticks })
+}

@@ -1,0 +1,40 @@
+import ./helpers { at, deep_fly, fates, finish, grounder_to_short, set_up, single_to_left }
+
+fn outs(play: Play) -> List<Out> {
+  play.log.filter_map(each => if each.event is :put_out(_, _, out) { out } else { none })
+}
+
+test "a routine grounder is an out at first" {
+  play = finish(set_up(grounder_to_short, 0, []), [])
+  expect fates(play) == [:out, none, none, none] and outs(play) == [:forced(1)]
+}
+
+test "a hard grounder with a runner on first is a double play" {
+  play = finish(set_up(grounder_to_short, 0, [1]), [])
+  expect outs(play) == [:forced(2), :forced(1)]
+}
+
+test "a single moves up only the runners who are forced" {
+  play = finish(set_up(single_to_left, 0, [1, 3]), [at(0, 1, :send)])
+  expect fates(play) == [:safe(1), :safe(2), none, :safe(3)]
+}
+
+test "a batter who stretches a single is tagged" {
+  play = finish(set_up(single_to_left, 0, []), [at(0, 0, :send)])
+  expect fates(play) == [:out, none, none, none] and outs(play)[0] is :tagged(_)
+}
+
+test "a runner who tags up scores on a deep fly" {
+  play = finish(set_up(deep_fly, 0, [3]), [at(92, 3, :send)])
+  expect fates(play) == [:out, none, none, :home] and play.bases.runs() == 1
+}
+
+test "a runner who goes too far on a fly is doubled off" {
+  play = finish(set_up(deep_fly, 0, [2]), [at(0, 2, :send), at(0, 2, :send)])
+  expect outs(play) == [:doubled_off(2)]
+}
+
+test "a runner who loiters off a base is run down" {
+  play = finish(set_up(single_to_left, 0, [3]), [at(0, 3, :send), at(10, 3, :hold)])
+  expect fates(play) == [:safe(1), none, none, :out]
+}
