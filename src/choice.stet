@@ -3,13 +3,13 @@
 import ./bases { Bases, Origin }
 import ./field { base_point, path_point }
 import ./fielders { Defense, Position, reach }
-import ./runner { Base, Runner, leg }
+import ./runner { Base, Runner }
 
 // The ticks that it takes to get a glove down after a catch.
 pub const tag_time = 3
 
 // A play isn't close if the ball wins by this many ticks.
-const sure_margin = 12
+const sure_margin = 24
 
 // A race to a base between the ball and a runner, in ticks from now.
 pub data Race {
@@ -67,7 +67,7 @@ pub fn race_with(bases: Bases, defense: Defense, holder: Position, who: Origin) 
   if not bases.is_running(who) or bases.is_safe(who) { return none }
   runner = bases.runner(who)
   owed = bases.base_owed(who)
-  base = owed else heading(runner)
+  base = owed else runner.heading()
 
   ball_time = if owed is not none {
     defense.delivery(holder, base).ticks
@@ -81,17 +81,6 @@ pub fn race_with(bases: Bases, defense: Defense, holder: Position, who: Origin) 
   Race { who, base, ball_time, runner_time: runner.ticks_to(base), cancels_runs }
 }
 
-// The base that a runner is moving toward. One who's standing still would make for the nearer.
-fn heading(runner: Runner) -> Base {
-  is_advancing = if runner.velocity == 0 {
-    runner.spot % leg >= leg / 2
-  } else {
-    runner.velocity > 0
-  }
-
-  if is_advancing { runner.next_base() } else { runner.last_base() }
-}
-
 fn is_in_the_way(defense: Defense, holder: Position, runner: Runner, base: Base) -> Bool {
   (from, via, to) = (path_point(runner.spot), defense.point(holder), base_point(base))
   from.distance_to(via) + via.distance_to(to) <= from.distance_to(to) + reach / 2.0
@@ -100,7 +89,7 @@ fn is_in_the_way(defense: Defense, holder: Position, runner: Runner, base: Base)
 // When the ball can't beat anyone, it goes one base ahead of the lead runner who can be stopped.
 pub fn base_to_guard(bases: Bases) -> Base {
   for who in reverse 0..4 {
-    base = heading(bases.runner(who))
+    base = bases.runner(who).heading()
     if bases.is_running(who) and base < 4 { return max(base + 1, 2) }
   }
 

@@ -11,11 +11,11 @@ test "nobody is thrown at unless the ball gets there first" {
 }
 
 test "of two sure outs, the lead runner is chosen" {
-  expect chosen([race(0, 10, 60), race(3, 20, 32)]) == 3
+  expect chosen([race(0, 10, 60), race(3, 20, 44)]) == 3
 }
 
 test "a sure out on the batter draws the throw from a close play at the plate" {
-  expect chosen([race(0, 10, 22), race(3, 20, 31)]) == 0
+  expect chosen([race(0, 10, 34), race(3, 20, 43)]) == 0
 }
 
 test "of two close plays, the better one is chosen" {
@@ -27,7 +27,7 @@ test "a fielder doesn't throw the ball away from a runner who is sliding into th
 }
 
 test "with two out, a sure force comes first" {
-  expect chosen([Race { ..race(0, 10, 30), cancels_runs: true }, race(3, 10, 60)]) == 0
+  expect chosen([Race { ..race(0, 10, 34), cancels_runs: true }, race(3, 10, 60)]) == 0
 }
 
 test "each runner is timed to the base that they owe or are heading for" {
@@ -38,6 +38,6 @@ test "each runner is timed to the base that they owe or are heading for" {
   for _ in 0..20 { bases.step() }
 
   races = [0, 1, 2, 3].map(who => race_with(bases, defense, :pitcher, who))
-  expect races == [race(0, 21, 60), none, none, race(3, 23, 60)]
+  expect races == [race(0, 24, 60), none, none, race(3, 25, 60)]
   expect base_to_guard(bases) == 3
 }

@@ -11,26 +11,26 @@ pub table Position | label: Str | title: Str           | angle: F64 | depth: F64
   second           | "2B"       | "the second baseman" | 15.0       | 142.0
   third            | "3B"       | "the third baseman"  | -35.0      | 112.0
   shortstop        | "SS"       | "the shortstop"      | -15.0      | 142.0
-  left             | "LF"       | "the left fielder"   | -28.0      | 275.0
-  center           | "CF"       | "the center fielder" | 0.0        | 300.0
-  right            | "RF"       | "the right fielder"  | 28.0       | 275.0
+  left             | "LF"       | "the left fielder"   | -28.0      | 285.0
+  center           | "CF"       | "the center fielder" | 0.0        | 315.0
+  right            | "RF"       | "the right fielder"  | 28.0       | 285.0
 }
 
 // A throw goes at `speed` feet per tick for `range` feet, and at half of that once it's bouncing.
 pub table Arm | speed: F64 | range: F64 {
-  weak        | 3.7        | 140.0
-  average     | 4.4        | 170.0
-  strong      | 5.2        | 220.0
+  weak        | 3.4        | 140.0
+  average     | 4.0        | 170.0
+  strong      | 4.8        | 220.0
 }
 
 // In feet per tick.
-const running_speed = 1.2
+const running_speed = 1.0
 
 // How far a fielder can stretch for a ball, a base or a runner, in feet.
 pub const reach = 4.0
 
 // These are in ticks.
-const reaction_time = 9
+const reaction_time = 11
 pub const wind_up_time = 6
 pub const transfer_time = 5
 

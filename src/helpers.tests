@@ -17,8 +17,8 @@ pub fn at(tick: Int, who: Origin, order: Order) -> Cue { Cue { tick, who, order 
 // Everyone has average legs and an average arm.
 pub fn set_up(hit: Hit, outs: Outs, occupied: [Int]) -> Play {
   on_base =
-    arrays.map([1, 2, 3], base => if occupied.has(base) { runner.Speed.of(125) } else { none })
-  Play.new(hit, Bases.new(outs, 125, on_base), [:average; 9])
+    arrays.map([1, 2, 3], base => if occupied.has(base) { runner.Speed.of(132) } else { none })
+  Play.new(hit, Bases.new(outs, 132, on_base), [:average; 9])
 }
 
 pub fn finish(take play: Play, cues: [Cue]) -> Play {

@@ -5,11 +5,11 @@ import ./field { Point, wall_distance }
 // `share` is how many hits in 100 are of this kind. The rest are ranges: the feet that it carries,
 // the ticks that it hangs, and the feet per tick at which it starts to roll.
 pub table Kind | title: Str      | share: Int | carry: (Int, Int) | hang: (Int, Int) | roll: (F64, F64) {
-  grounder     | "a ground ball" | 28         | (10, 20)          | (3, 4)           | (3.6, 5.8)
+  grounder     | "a ground ball" | 28         | (10, 20)          | (3, 4)           | (4.2, 6.8)
   liner        | "a line drive"  | 27         | (150, 230)        | (28, 40)         | (2.6, 4.2)
-  blooper      | "a blooper"     | 12         | (160, 215)        | (52, 72)         | (0.8, 1.4)
-  fly          | "a fly ball"    | 18         | (235, 310)        | (72, 100)        | (1.2, 2.0)
-  drive        | "a deep drive"  | 15         | (280, 350)        | (56, 78)         | (2.4, 3.4)
+  blooper      | "a blooper"     | 12         | (160, 215)        | (50, 70)         | (0.8, 1.4)
+  fly          | "a fly ball"    | 18         | (215, 310)        | (68, 96)         | (1.2, 2.0)
+  drive        | "a deep drive"  | 15         | (280, 350)        | (50, 68)         | (2.4, 3.4)
 }
 
 // The speed that a rolling ball loses in each tick.

@@ -8,8 +8,17 @@ import ./runner { Base, Spot }
 
 // These are in ticks.
 const infield_gather_time = 6
-const outfield_gather_time = 14
+const outfield_gather_time = 20
+const time_to_recover_from_tag = 10
 const time_to_call_time = 15
+
+// A fielder who is busy with one runner looks up at the others only this often.
+const glance_period = 40
+
+// A fielder runs at a runner who's within this many feet, until a throw would win by only
+// `rundown_margin` ticks.
+const rundown_range = 50.0
+const rundown_margin = 6
 
 pub type Out = forced(Base) | doubled_off(Base) | tagged(Spot)
 
@@ -20,9 +29,9 @@ pub type Event =
   | threw(Position, Throw, Base, Race?)
   | carried(Position, Race)
   | chased(Position, Origin)
+  | reversed(Origin, Base)
   | put_out(Position, Origin, Out)
-  // The second runner is the one that the fielders were after instead.
-  | scored(Origin, Origin?)
+  | scored(Origin)
 
 pub data Happening { tick: Size, event: Event }
 
@@ -30,7 +39,7 @@ pub data Happening { tick: Size, event: Event }
 pub type Plan = look | wind_up(Throw) | carry(Base) | chase(Origin)
 
 // The fielder caught the ball at `since`, and sticks to the plan until `until`.
-pub data Grip { by: Position, since: Size, plan: Plan, until: Size }
+pub data Grip { by: Position, since: Size, plan: Plan, until: Size, is_relay: Bool }
 
 pub data Toss { throw: Throw, from: Point, released: Size }
 
@@ -46,6 +55,8 @@ pub type Play {
   pub readonly quarry: Origin? = none,
   pub readonly log: List<Happening> = [],
   pub readonly is_over: Bool = false,
+  // Which way each runner last moved since leaving a base.
+  directions: [Int; 4] = [0; 4],
   quiet_ticks: Size = 0,
 }
   claim if @is_over { @bases.is_settled() }
@@ -90,8 +101,14 @@ fn Play.move_runners(edit self) {
   before = @bases
   @bases.step()
   for who in reverse 0..4 {
-    if before.is_running(who) and not @bases.is_running(who) {
-      @record(:scored(who, if @quarry == who { none } else { @quarry }))
+    if before.is_running(who) and not @bases.is_running(who) { @record(:scored(who)) }
+
+    direction = @bases.runner(who).velocity.sign()
+    if @bases.runner(who).is_on_base() {
+      @directions[who] = 0
+    } else if direction != 0 {
+      if direction == -@directions[who] { @record(:reversed(who, @bases.runner(who).heading())) }
+      @directions[who] = direction
     }
   }
 }
@@ -103,7 +120,7 @@ fn Play.move_ball(edit self) {
       if @tick == pickup.tick { @pick_up(pickup) }
     }
     :thrown(toss) => if @tick == toss.released + toss.throw.flight {
-      @take_ball(toss.throw.receiver, transfer_time)
+      @take_ball(toss.throw.receiver, transfer_time, is_relay: toss.throw.is_relay)
     }
     :held(_) => {}
   }
@@ -118,9 +135,9 @@ fn Play.pick_up(edit self, pickup: Pickup) {
   )
 }
 
-fn Play.take_ball(edit self, by: Position, gather_time: Size) {
+fn Play.take_ball(edit self, by: Position, gather_time: Size, is_relay: Bool = false) {
   @defense.pull_up(by)
-  @ball = :held(Grip { by, since: @tick, plan: :look, until: @tick + gather_time })
+  @ball = :held(Grip { by, since: @tick, plan: :look, until: @tick + gather_time, is_relay })
 }
 
 fn Play.use_ball(edit self, grip: Grip) {
@@ -132,16 +149,27 @@ fn Play.use_ball(edit self, grip: Grip) {
     return
   }
 
-  @make_outs(grip)
+  has_tagged = @make_outs(grip)
+  if has_tagged { return @pause_after_tag(grip) }
   if @bases.outs < 3 and @tick >= grip.until { @decide(grip) }
 }
 
-// Lead runners come first, while the force on them still holds.
-fn Play.make_outs(edit self, grip: Grip) {
+// Lead runners come first, while the force on them still holds. Returns whether there was a tag.
+fn Play.make_outs(edit self, grip: Grip) -> Bool {
+  var has_tagged = false
   for who in reverse 0..4 {
     out = @out_in_reach(grip, who) else continue
-    if @bases.put_out(who) { @record(:put_out(grip.by, who, out)) }
+    if not @bases.put_out(who) { continue }
+    @record(:put_out(grip.by, who, out))
+    if out is :tagged(_) { has_tagged = true }
   }
+
+  has_tagged
+}
+
+fn Play.pause_after_tag(edit self, grip: Grip) {
+  @defense.pull_up(grip.by)
+  @adopt(grip, :look, time_to_recover_from_tag)
 }
 
 fn Play.out_in_reach(self, grip: Grip, who: Origin) -> Out? {
@@ -160,7 +188,9 @@ fn Play.out_in_reach(self, grip: Grip, who: Origin) -> Out? {
 
 fn Play.decide(edit self, grip: Grip) {
   races = [0, 1, 2, 3].filter_map(who => race_with(@bases, @defense, grip.by, who))
-  if best_race(races) is some(race) { return @go_after(grip, race) }
+  is_glancing = (grip.is_relay and grip.plan is :look) or (@tick - grip.since) % glance_period == 0
+  in_view = races.filter(race => is_glancing or @quarry == race.who)
+  if (best_race(in_view) else best_race(races)) is some(race) { return @go_after(grip, race) }
 
   @quarry = none
   if not @defense.point(grip.by).is_in_infield() { return @return_ball(grip) }
@@ -176,13 +206,20 @@ fn Play.decide(edit self, grip: Grip) {
 
 fn Play.go_after(edit self, grip: Grip, race: Race) {
   @quarry = race.who
-  if race.is_cut_off() { return @chase(grip, race.who) }
+  if race.is_cut_off() or @has_time_to_chase(grip, race) { return @chase(grip, race.who) }
 
   delivery = @defense.delivery(grip.by, race.base)
   if delivery.throw is some(throw) { return @wind_up(grip, throw, race.base, race) }
   if grip.plan != :carry(race.base) { @record(:carried(grip.by, race)) }
   @defense.leave_post(grip.by, base_point(race.base))
   @adopt(grip, :carry(race.base), delivery.ticks)
+}
+
+fn Play.has_time_to_chase(self, grip: Grip, race: Race) -> Bool {
+  runner = path_point(@bases.runner(race.who).spot)
+  @bases.base_owed(race.who) is none
+    and race.margin() > rundown_margin
+    and @defense.point(grip.by).distance_to(runner) <= rundown_range
 }
 
 fn Play.return_ball(edit self, grip: Grip) {

@@ -9,8 +9,9 @@ test "a routine grounder is an out at first" {
   expect fates(play) == [:out, none, none, none] and outs(play) == [:forced(1)]
 }
 
-test "a hard grounder with a runner on first is a double play" {
-  play = finish(set_up(grounder_to_short, 0, [1]), [])
+test "a hard grounder is a double play if the batter is slow" {
+  hit = Hit { ..grounder_to_short, angle: -15.0, roll: 6.8 }
+  play = finish(Play.new(hit, Bases.new(0, 122, [132, none, none]), [:average; 9]), [])
   expect outs(play) == [:forced(2), :forced(1)]
 }
 
@@ -37,4 +38,28 @@ test "a runner who goes too far on a fly is doubled off" {
 test "a runner who loiters off a base is run down" {
   play = finish(set_up(single_to_left, 0, [3]), [at(0, 3, :send), at(10, 3, :hold)])
   expect fates(play) == [:safe(1), none, none, :out]
+}
+
+test "a batter who draws the relay's throw buys a run" {
+  going_home = [at(25, 2, :send), at(25, 2, :send)]
+  expect fates(finish(set_up(single_to_left, 0, [2]), going_home))[2] == :out
+
+  drawn = finish(set_up(single_to_left, 0, [2]), [going_home[0], going_home[1], at(30, 0, :send)])
+  expect fates(drawn) == [:out, none, :home, none]
+}
+
+test "a batter who gets trapped between bases buys a run, even as the third out" {
+  breaking = at(120, 3, :send)
+  expect fates(finish(set_up(single_to_left, 2, [3]), [breaking]))[3] == :out
+
+  cues = [
+    at(0, 0, :send),
+    at(110, 0, :turn_back),
+    breaking,
+    at(140, 0, :send),
+    at(175, 0, :turn_back),
+  ]
+  trapped = finish(set_up(single_to_left, 2, [3]), cues)
+  expect fates(trapped) == [:out, none, none, :home] and trapped.bases.runs() == 1
+  expect trapped.log.any(each => each.event is :reversed(0, _))
 }

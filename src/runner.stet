@@ -12,8 +12,8 @@ pub const acceleration = 8
 // 0 is the batter's box, and 4 is home plate at the end of the trip.
 pub type Base = Int where 0 <= it <= 4
 pub type Spot = Int where 0 <= it <= 4 * leg
-pub type Speed = Int where 110 <= it <= 140
-type Velocity = Int where -140 <= it <= 140
+pub type Speed = Int where 110 <= it <= 150
+type Velocity = Int where -150 <= it <= 150
 
 pub data Runner {
   top_speed: Speed,
@@ -33,6 +33,12 @@ pub fn Runner.is_on_base(self) -> Bool { @spot % leg == 0 }
 pub fn Runner.last_base(self) -> Base { @spot / leg }
 
 pub fn Runner.next_base(self) -> Base { min(@last_base() + 1, 4) }
+
+// The base that the runner is moving toward. One who's standing still would make for the nearer.
+pub fn Runner.heading(self) -> Base {
+  is_advancing = if @velocity == 0 { @spot % leg >= leg / 2 } else { @velocity > 0 }
+  if is_advancing { @next_base() } else { @last_base() }
+}
 
 // Heads for the next base, or for one more if the runner is already on the way.
 pub fn Runner.send(edit self) {

@@ -1,0 +1,134 @@
+// Puts a play into words.
+import ./bases { Origin }
+import ./choice { Race }
+import ./field { base_name }
+import ./fielders { Position, Throw }
+import ./play { Event, Happening, Out, Play }
+import ./runner { Base, Spot, leg, ticks_per_second }
+
+// The runners' names, by where they began the play.
+pub type Names = [Text; 4]
+
+// About how many ticks it takes to get home from third.
+const time_for_last_leg = 80
+
+pub type Tone = plain | good | bad
+
+pub data Line { tick: Size, text: Text, tone: Tone = :plain }
+
+// Everything that has happened so far, in order.
+pub fn story(play: Play, names: Names) -> List<Line> {
+  var lines: List<Line> = [Line { tick: 0, text: "{names[0]} hits {play.hit.description()}." }]
+  for index, happening in play.log {
+    var text = capitalized(sentence(happening.event, names))
+    if decoy(play.log[..index], happening) is some(who) {
+      text.add(" {names[who]} drew the defense away.")
+    }
+
+    lines.push(Line { tick: happening.tick, text, tone: tone_of(happening.event) })
+  }
+
+  lines
+}
+
+// If this is a run, the teammate that the fielders went after while it was on its way.
+fn decoy(earlier: [Happening], happening: Happening) -> Origin? {
+  :scored(scorer) = happening.event else return none
+  recent = earlier.filter(each => each.tick + time_for_last_leg >= happening.tick)
+  quarries = recent.filter_map(each => quarry_of(each.event))
+  if quarries.has(scorer) { none } else { quarries.last() }
+}
+
+fn quarry_of(event: Event) -> Origin? {
+  match event {
+    :threw(_, _, _, some(race)) | :carried(_, race) => race.who
+    :chased(_, who) => who
+    else => none
+  }
+}
+
+// Where each runner ended up, lead runner first, and what the play was worth.
+pub fn summary(play: Play, names: Names) -> Text {
+  require play.is_over
+
+  var sentences = List<Text>()
+  for who in reverse 0..4 {
+    fate = play.bases.fate(who) else continue
+    sentences.push(match fate {
+      :safe(base) if play.bases.outs == 3 => "{names[who]} is left on {base_name(base)}."
+      :safe(base) => "{names[who]} is safe at {base_name(base)}."
+      :out => "{names[who]} is out."
+      :home if play.bases.ended_by_force =>
+        "{names[who]} is home, but a force for the third out cancels the run."
+      :home => "{names[who]} is home."
+    })
+  }
+
+  runs = play.bases.runs()
+  scored = if runs == 0 { "No runs" } else { runs.with_noun("run", "runs") }
+  sentences.push("{scored}, {outs_phrase(play.bases.outs)}.")
+  sentences.join(" ")
+}
+
+pub table outs_phrase(outs: bases.Outs) -> Str {
+  0 => "nobody out"
+  1 => "one out"
+  2 => "two out"
+  3 => "side retired"
+}
+
+pub fn seconds(ticks: Size) -> Text { "{(F64(ticks) / F64(ticks_per_second)).to_fixed(2)}s" }
+
+fn tone_of(event: Event) -> Tone {
+  if event is :scored(_) {
+    :good
+  } else if event is :caught(_) | :put_out(_, _, _) {
+    :bad
+  } else {
+    :plain
+  }
+}
+
+fn sentence(event: Event, names: Names) -> Text {
+  match event {
+    :caught(by) => "{by.title} makes the catch, and {names[0]} is out."
+    :fielded(by) => "{by.title} picks it up."
+    :threw(by, throw, base, some(race)) =>
+      "{throwing(by, throw, base)} for {names[race.who]} {timing(race)}."
+    :threw(by, throw, base, none) => "with no play on anyone, {throwing(by, throw, base)}."
+    :carried(by, race) => "{by.title} races {names[race.who]} {to_base(race.base)} {timing(race)}."
+    :chased(by, who) => "{by.title} runs at {names[who]}."
+    :reversed(who, base) => "{names[who]} turns around and makes for {base_name(base)}."
+    :put_out(by, who, out) => putting_out(by, names[who], out)
+    :scored(who) => "{names[who]} crosses the plate!"
+  }
+}
+
+fn throwing(by: Position, throw: Throw, base: Base) -> Text {
+  "{by.title} {if throw.is_relay { "starts a relay" } else { "throws" }} {to_base(base)}"
+}
+
+fn timing(race: Race) -> Text {
+  "(ball {seconds(race.ball_time)}, runner {seconds(race.runner_time)})"
+}
+
+fn putting_out(by: Position, name: Str, out: Out) -> Text {
+  match out {
+    :forced(1) => "{name} is put out at first by {by.title}."
+    :forced(base) => "{name} is forced out at {base_name(base)} by {by.title}."
+    :doubled_off(base) => "{name} left early, and is doubled off {base_name(base)} by {by.title}."
+    :tagged(spot) => "{name} is tagged out {place(spot)} by {by.title}."
+  }
+}
+
+fn place(spot: Spot) -> Text {
+  nearest = (spot + leg / 2) / leg
+  if (spot - nearest * leg).abs() <= leg / 8 { return "at {base_name(nearest)}" }
+  "between {base_name(spot / leg)} and {base_name(spot / leg + 1)}"
+}
+
+fn to_base(base: Base) -> Text {
+  if base == 4 { "home" } else { "to {base_name(base)}" }
+}
+
+fn capitalized(text: Str) -> Text { text[..1].upper_ascii() + text[1..] }
