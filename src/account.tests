@@ -1,4 +1,4 @@
-import ./helpers { at, deep_fly, finish, grounder_to_short, set_up, single_to_left }
+import ./helpers { at, deep_fly, finish, grounder_to_short, scramble, set_up, single_to_left }
 
 fn names() -> Names { ["Abe", "Bo", "Cy", "Dot"] }
 
@@ -51,4 +51,17 @@ test "a run that's canceled by a force" {
     Abe is put out at first by the first baseman.
     Dot is home, but a force for the third out cancels the run. Abe is out. No runs, side retired.
     """
+}
+
+test "the story has a line for each out and each runner who got home, and no others" {
+  (start, cues) = scramble(each(0..500))
+  play = finish(start, cues)
+  lines = story(play, names())
+  for who, name in names() {
+    fate = play.bases.fate(who)
+    outs = lines.count(line => line.tone is :bad and line.text.contains(name))
+    runs = lines.count(line => line.text.starts_with("{name} crosses the plate"))
+    expect outs == Int(fate == :out) and runs == Int(fate == :home)
+    expect summary(play, names()).contains(name) == (fate is not none)
+  }
 }

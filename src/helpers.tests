@@ -1,6 +1,8 @@
 // Set plays, and a way to run them.
 import arrays
+import random
 import ./bases { Bases, Fate, Order, Origin, Outs }
+import ./fielders
 import ./hit { Hit }
 import ./play { Play }
 import ./runner
@@ -35,3 +37,21 @@ pub fn finish(take play: Play, cues: [Cue]) -> Play {
 }
 
 pub fn fates(play: Play) -> List<Fate?> { [0, 1, 2, 3].map(who => play.bases.fate(who)) }
+
+// A random play, and up to half a minute of random orders for it.
+pub fn scramble(seed: Int) -> (Play, List<Cue>) {
+  var rng = random.new(seed), tick = 0, cues = List<Cue>()
+  orders: [Order; 4] = [:send, :send, :hold, :turn_back]
+  for _ in 0..rng.below(60) {
+    tick += rng.below(20)
+    cues.push(at(tick, rng.below(4), orders[rng.below(4)]))
+  }
+
+  var on_base: [runner.Speed?; 3] = [none; 3]
+  for edit speed in on_base {
+    if rng.chance(0.6) { speed = rng.between(110, 150) }
+  }
+
+  bases = Bases.new(rng.below(3), rng.between(110, 150), on_base)
+  (Play.new(Hit.random(edit rng), bases, fielders.random_arms(edit rng)), cues)
+}

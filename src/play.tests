@@ -1,4 +1,6 @@
-import ./helpers { at, deep_fly, fates, finish, grounder_to_short, set_up, single_to_left }
+import ./helpers {
+  at, deep_fly, fates, finish, grounder_to_short, scramble, set_up, single_to_left,
+}
 
 fn outs(play: Play) -> List<Out> {
   play.log.filter_map(each => if each.event is :put_out(_, _, out) { out } else { none })
@@ -62,4 +64,83 @@ test "a batter who gets trapped between bases buys a run, even as the third out"
   trapped = finish(set_up(single_to_left, 2, [3]), cues)
   expect fates(trapped) == [:out, none, none, :home] and trapped.bases.runs() == 1
   expect trapped.log.any(each => each.event is :reversed(0, _))
+}
+
+// Watches a play as an umpire would, and checks each call against what was on the field.
+fn umpire(seed: Int) {
+  (start, cues) = scramble(seed)
+  var play = copy start, left_early = [false; 4]
+  while not play.is_over {
+    for cue in cues {
+      if cue.tick == play.tick { play.give_order(cue.who, cue.order) }
+    }
+
+    before = play.bases
+    logged = play.log.size
+    play.step()
+    expect play.tick < 2000
+
+    is_catch = before.flight is :in_air and play.bases.flight is :caught
+    for who in 1..4 {
+      left_early[who] = (left_early[who] or is_catch) and play.bases.runner(who).spot != who * 9000
+    }
+
+    for happening in play.log[logged..] { check_call(play, before, left_early, happening.event) }
+  }
+
+  check_ending(start, play)
+}
+
+fn check_call(play: Play, before: Bases, left_early: [Bool; 4], event: Event) {
+  if event is :scored(who) {
+    expect not left_early[who] and play.bases.runner(who).spot == 36_000
+  }
+
+  if event is :threw(_, _, _, some(race)) { expect race.ball_time < race.runner_time }
+
+  :put_out(by, who, out) = event else return
+  spot = play.bases.runner(who).spot
+  is_forced =
+    spot < (who + 1) * 9000 and before.entries[..who].all(entry => entry.status is :running)
+  touched = match out {
+    :forced(base) => {
+      expect is_forced and base == who + 1
+      base_point(base)
+    }
+    :doubled_off(base) => {
+      expect left_early[who] and base == who
+      base_point(base)
+    }
+    :tagged(_) => {
+      expect spot % 9000 != 0 or is_forced or left_early[who]
+      path_point(spot)
+    }
+  }
+
+  expect play.defense.point(by).distance_to(touched) <= 4.0
+}
+
+fn check_ending(start: Play, play: Play) {
+  endings = fates(play)
+  for who in 0..4 {
+    expect (endings[who] is not none) == start.bases.is_running(who)
+  }
+
+  held = endings.filter_map(fate => if fate is some(:safe(base)) { base } else { none })
+  expect held.all(base => 1 <= base <= 3) and Set.of(held).size == held.size
+  expect play.bases.outs == start.bases.outs + endings.count(fate => fate == :out)
+}
+
+test "however the runners are ordered about, every play ends and every call is right" {
+  umpire(each(0..3000))
+}
+
+test "a force that the fielders expect to win is won" {
+  (start, _) = scramble(each(0..1000))
+  play = finish(start, [])
+  for happening in play.log {
+    if happening.event is :threw(_, Throw { is_relay: false, .. }, _, some(race)) {
+      expect play.bases.fate(race.who) == :out
+    }
+  }
 }
