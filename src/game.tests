@@ -1,0 +1,79 @@
+import ./bases { Origin }
+import ./helpers { at, finish }
+
+// Doesn't touch a key.
+fn idle(take play: Play) -> Play { finish(play, []) }
+
+// Sends everyone home on contact.
+fn reckless(take play: Play) -> Play {
+  finish(play, List.filled_by(16, index => at(0, index % 4, :send)))
+}
+
+// Waits a second to read the ball, and then takes each base that looks safe.
+fn shrewd(take play: Play) -> Play {
+  while not play.is_over {
+    if play.tick >= 20 and play.tick % 10 == 0 {
+      for who in reverse 0..4 {
+        if is_worth_sending(play, who) { play.give_order(who, :send) }
+      }
+    }
+
+    play.step()
+  }
+
+  play
+}
+
+fn is_worth_sending(play: Play, who: Origin) -> Bool {
+  var sent = copy play
+  sent.give_order(who, :send)
+  sent.bases != play.bases
+    and idle(sent).bases.outs <= idle(play).bases.outs
+    and play.bases.runner(who).goal != 4
+}
+
+fn played(seed: Int, coach: fn(Play) -> Play) -> Game {
+  var game = Game.new(seed)
+  while game.result is none {
+    players = game.players().filter_map(player => player)
+    expect Set.of(players).size == players.size
+
+    game.score(coach(game.next_play()))
+  }
+
+  game
+}
+
+fn wins(coach: fn(Play) -> Play) -> Int {
+  List.filled_by(100, seed => played(seed, coach)).count(game => game.result == :won)
+}
+
+test "running well wins far more games than standing still or running blindly" {
+  (idle_wins, reckless_wins) = (wins(play => idle(play)), wins(play => reckless(play)))
+  shrewd_wins = wins(play => shrewd(play))
+  expect idle_wins <= 10 and reckless_wins <= 10 and shrewd_wins >= 50
+}
+
+test "a game ends at the go-ahead run, or after the last out of the ninth" {
+  game = played(each(0..30), play => shrewd(play))
+  expect (game.result == :won) == (game.runs > visitors_runs)
+  expect (game.result == :tied) == (game.runs == visitors_runs)
+  expect game.result == :won or (game.inning == 9 and game.outs == 3)
+}
+
+test "runners keep their bases for the next play, and a new inning starts with two on" {
+  var game = Game.new(each(0..30))
+  while game.result is none {
+    (players, inning) = (game.players(), game.inning)
+    play = idle(game.next_play())
+    game.score(play)
+    if game.inning > inning {
+      expect game.outs == 0 and game.players().count(player => player is not none) == 3
+      continue
+    }
+
+    for who, player in players {
+      if play.bases.fate(who) is some(:safe(base)) { expect game.players()[base] == player }
+    }
+  }
+}
