@@ -1,8 +1,80 @@
-// The state of the interface.
-import ./runner { Runner, leg }
+// The state of the interface, and what the player can do to it.
+import ./bases { Order, Origin }
+import ./game { Game }
+import ./play { Play }
 
-pub data App { runner: Runner }
+// `dead` counts the ticks for which the end of a play has been on the screen.
+pub type Phase = ready | live | paused | dead(Size) | account | final
 
-pub fn App.new() -> App { App { runner: Runner.new(0, 125) } }
+// How long a tick of the game takes. Full speed is the speed of a real game.
+pub table Pace | tick: Duration {
+  slow         | 140ms
+  normal       | 85ms
+  full         | 50ms
+}
 
-pub fn App.tick(edit self) { @runner.step(0, 4 * leg) }
+const ticks_to_linger = 18
+
+pub type App {
+  seed: Int,
+  // The game as it stood before `play`, which is scored once its account has been read.
+  pub readonly game: Game,
+  pub readonly play: Play,
+  pub readonly phase: Phase = :ready,
+  pub readonly pace: Pace = :normal,
+}
+
+pub fn App.new(seed: Int) -> App {
+  var game = Game.new(seed)
+  play = game.next_play()
+  App { seed, game, play }
+}
+
+pub fn App.is_moving(self) -> Bool { @phase is :live | :dead(_) }
+
+pub fn App.tick(edit self) {
+  if @phase is :dead(ticks) {
+    @phase = if ticks < ticks_to_linger { :dead(ticks + 1) } else { :account }
+  } else if @phase is :live {
+    @play.step()
+    if @play.is_over { @phase = :dead(0) }
+  }
+}
+
+// What Space does.
+pub fn App.proceed(edit self) {
+  match @phase {
+    :ready | :paused => @phase = :live
+    :live => @phase = :paused
+    :dead(_) => @phase = :account
+    :account => {
+      @game.score(@play)
+      @phase = if @game.result is none { :ready } else { :final }
+      if @game.result is none { @play = @game.next_play() }
+    }
+    :final => self = App { ..App.new(@seed +% 1), pace: @pace }
+  }
+}
+
+pub fn App.change_pace(edit self, steps: Int) {
+  @pace = Pace.all.get(Int(@pace) + steps) else @pace
+}
+
+pub fn App.give_order(edit self, who: Origin, order: Order) {
+  if @phase is :live | :paused { @play.give_order(who, order) }
+}
+
+// Leaves out those who are already making for a base that they have to reach, so that calling
+// everyone back on a fly ball doesn't stop the batter.
+pub fn App.give_order_to_all(edit self, order: Order) {
+  for who in 0..4 {
+    bases = @play.bases
+    has_to_run = bases.is_forced(who) and (who == 0 or bases.flight is :down)
+    if not (has_to_run and bases.runner(who).goal == who + 1) { @give_order(who, order) }
+  }
+}
+
+// Runs go up on the board when the play is over, since until then a force could cancel them.
+pub fn App.runs(self) -> Size {
+  if @phase is :dead(_) | :account { @game.runs + @play.bases.runs() } else { @game.runs }
+}

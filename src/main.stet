@@ -10,15 +10,22 @@ import ./app { App }
 import ./view
 
 // A baseball game in which you control every base runner at once.
-data Options is cli.Cli {}
+data Options {
+  seed: Int?,  // the same seed gives the same hits and arms
+}
+
+Options is cli.Cli
 
 // How long the program has to finish after a signal such as SIGTERM.
 const time_to_stop = 5s
 
+// With the mouse off, the terminal lets the user select an account's text.
+const screen_options = ui.Options { uses_mouse: false, uses_alt: false }
+
 // Takes over the terminal, runs the view until it ends, and then puts the terminal back.
 fn run_on_screen(edit app: App) -> ui.Ending {
   (ending, received) = terminal.full_screen(time_to_stop, screen => with ScreenIo = screen.io() {
-    ui.run(edit app, (edit draft, edit provider) => with ui.View = edit provider {
+    ui.run(edit app, screen_options, (edit draft, edit provider) => with ui.View = edit provider {
       view.show(edit draft)
     })
   })
@@ -29,8 +36,8 @@ fn run_on_screen(edit app: App) -> ui.Ending {
 }
 
 fn main() -> u8 {
-  _ = cli.read<Options>("keep-running") catch e { return cli.report(e) }
-  var app = App.new()
+  options = cli.read<Options>("keep-running") catch e { return cli.report(e) }
+  var app = App.new(options.seed else Random.below(1_000_000_000))
   ending = run_on_screen(edit app) catch e {
     return io.report(1, "keep-running: can't use the terminal: {e}")
   }

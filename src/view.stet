@@ -1,13 +1,142 @@
 // What the screen shows, and what each key does.
 import extra/term_ui as ui
+import extra/tui { Run, Style }
+import ./account { Tone }
 import ./app { App }
+import ./controls { keys_for, keys_for_all }
+import ./game { visitors_runs }
+import ./park
 
+const min_columns = 80
+const min_rows = 24
+
+const bold = Style { bold: true }
+const dim = Style { dim: true }
+
+// This runs again after every key or timer, so the state changes only inside a handler.
 pub fn show(edit app: App) {
-  ui.panel("Everybody Keep Running", height: :fill, () => ui.label("{app.runner.spot / 100} feet"))
-  if ui.every("tick", 50ms) { app.tick() }
-  if ui.is_pressed(:char('q'), help: "send") { app.runner.send() }
-  if ui.is_pressed(:char('a'), help: "hold") { app.runner.hold() }
-  if ui.is_pressed(:char('z'), help: "back") { app.runner.goal = app.runner.last_base() }
-  if ui.is_pressed(:escape, help: "quit") { ui.quit() }
-  ui.key_help()
+  ui.with_size((columns, rows) => {
+    // The game waits while it can't be seen.
+    if columns < min_columns or rows < min_rows {
+      return ui.text(
+        "Please make the terminal at least {min_columns} by {min_rows}, or press Esc to quit."
+      )
+    }
+
+    ui.column(height: :fill, () => show_game(edit app))
+  })
+
+  if ui.is_pressed(:escape) { ui.quit() }
+}
+
+fn show_game(edit app: App) {
+  scoreboard(app)
+  match app.phase {
+    :ready | :live | :paused | :dead(_) => field_screen(app)
+    :account => account_screen(app)
+    :final => final_screen(app)
+  }
+
+  footer(app)
+  if app.is_moving() and ui.every("tick", app.pace.tick) { app.tick() }
+  ui.intercept_keys(event => event is :key(key, :plain | :shift) and handle_key(edit app, key))
+}
+
+fn handle_key(edit app: App, key: tui.Key) -> Bool {
+  match key {
+    :char(' ') | :enter => app.proceed()
+    :char('-') => app.change_pace(-1)
+    :char('+' | '=') => app.change_pace(1)
+    :char(letter) => {
+      if keys_for_all.order(letter) is some(order) { app.give_order_to_all(order) }
+      for who in 0..4 {
+        if keys_for(who).order(letter) is some(order) { app.give_order(who, order) }
+      }
+    }
+    else => return false
+  }
+
+  true
+}
+
+fn scoreboard(app: App) {
+  outs = app.play.bases.outs
+  ui.row(style: Style { reverse: true }, () => {
+    ui.label(" Everybody Keep Running", style: bold, width: :fill)
+    ui.label("Visitors {visitors_runs}  You {app.runs()}", style: bold)
+    ui.label(
+      "   Bottom of the {app.game.inning}th   Outs {"●".repeat(outs)}{"○".repeat(3 - outs)} "
+    )
+  })
+}
+
+fn field_screen(app: App) {
+  ui.canvas((edit frame) => park.draw(edit frame, app.play))
+  ui.column(height: :fixed(2), padding: (1, 0), () => {
+    names = app.game.names()
+    if app.phase is :ready {
+      return ui.label("{names[0]} steps up to the plate.", style: bold)
+    }
+
+    for line in account.story(app.play, names).last_items(2) {
+      ui.label(line.text, style: tone_style(line.tone))
+    }
+  })
+}
+
+table tone_style(tone: Tone) -> Style {
+  :plain => Style {}
+  :good  => Style { color: :green, bold: true }
+  :bad   => Style { color: :red, bold: true }
+}
+
+fn account_screen(app: App) {
+  names = app.game.names()
+  ui.panel("The play", height: :fill, padding: (1, 0), () => {
+    ui.scroll("story", () => {
+      for line in account.story(app.play, names) {
+        ui.row(gap: 1, () => {
+          ui.label(account.seconds(line.tick), style: dim, align: :right, width: :fixed(6))
+          ui.text(line.text, style: tone_style(line.tone), width: :fill)
+        })
+      }
+    })
+
+    ui.separator()
+    ui.text(account.summary(app.play, names), style: bold)
+  })
+}
+
+fn final_screen(app: App) {
+  runs = app.game.runs
+  verdict = match app.game.result else panic("the game is over") {
+    :won => "You win, {runs} to {visitors_runs}! Everybody kept running."
+    :tied => "It ends in a tie, {runs} all."
+    :lost => "The visitors win, {visitors_runs} to {runs}."
+  }
+
+  ui.panel("Final score", height: :fill, () => {
+    ui.spacer()
+    ui.label(verdict, style: bold, align: :center)
+    ui.spacer()
+  })
+}
+
+fn footer(app: App) {
+  action = match app.phase {
+    :ready => "swing"
+    :live => "pause"
+    :paused => "resume (you can give orders now)"
+    :dead(_) => "read the account"
+    :account => "go on"
+    :final => "play again"
+  }
+
+  var runs = List<Run>()
+  for (key, help) in [("Space", action), ("- +", "{app.pace.name} speed"[..]), ("Esc", "quit")] {
+    runs.push(Run { text: " {key}", style: Style { color: :cyan, bold: true } })
+    runs.push(Run { text: " {help} " })
+  }
+
+  ui.styled_text(runs, wraps: false)
 }

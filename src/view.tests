@@ -1,8 +1,97 @@
 // A Session runs the view with no terminal.
 
-test "Q sends the runner" {
-  var app = App.new(), session = ui.Session.new((40, 10))
-  session.send_keys("q")
-  frame = session.render((edit provider) => with ui.View = edit provider { show(edit app) })
-  expect frame.text().contains("0 feet") and app.runner.goal == 1
+type Rig { app: App, session: ui.Session }
+
+fn Rig.new(seed: Int) -> Rig {
+  Rig { app: App.new(seed), session: ui.Session.new((80, 24)) }
+}
+
+// Returns the text on the screen after these keys are typed.
+fn Rig.press(edit self, keys: Str) -> Text {
+  @session.send_keys(keys)
+  edit state = @app
+  @session.render((edit provider) => with ui.View = edit provider { show(edit state) }).text()
+}
+
+fn Rig.wait(edit self, ticks: Int) {
+  for _ in 0..ticks {
+    @session.advance(@app.pace.tick)
+    _ = @press("")
+  }
+}
+
+// A game that begins with runners on first and second, just after the ball is hit.
+fn swung() -> Rig {
+  seed = List
+      .filled_by(20, seed => seed)
+      .first_where(seed => App.new(seed).game.players()[3] is none)
+    else panic("no such game")
+  var rig = Rig.new(seed)
+  _ = rig.press(" ")
+  rig
+}
+
+fn Rig.goals(self) -> List<Int?> { [0, 1, 2].map(who => @app.play.bases.runner(who).goal) }
+
+test "nothing moves, and orders are ignored, until the swing" {
+  var rig = Rig.new(1)
+  expect rig.press("t").contains("Tanaka steps up")
+  rig.wait(5)
+  expect rig.app.play.tick == 0 and rig.goals() == [1, 1, 2]
+  expect rig.press(" ").contains("Tanaka hits")
+  rig.wait(5)
+  expect rig.app.play.tick == 5
+}
+
+test "each runner answers to a column of keys, in either case" {
+  var rig = swung()
+  _ = rig.press("qWee")
+  expect rig.goals() == [2, 2, 4]
+  _ = rig.press("sc")
+  expect rig.goals() == [2, 1, 2]
+}
+
+test "an order to everyone doesn't disturb the batter's run to first" {
+  var rig = swung()
+  _ = rig.press("t")
+  expect rig.goals() == [1, 2, 3]
+  _ = rig.press("b")
+  expect rig.goals() == [1, 1, 2]
+}
+
+test "a pause stops the clock, but not the orders" {
+  var rig = swung()
+  expect rig.press(" e").contains("resume")
+  rig.wait(5)
+  expect rig.app.play.tick == 0 and rig.goals() == [1, 1, 3]
+}
+
+test "the pace has three settings" {
+  var rig = Rig.new(1)
+  expect rig.press("---").contains("slow speed") and rig.press("+++").contains("full speed")
+}
+
+test "the game waits while the terminal is too small" {
+  var rig = swung()
+  rig.session.resize((60, 20))
+  expect rig.press("").contains("at least 80 by 24")
+  rig.wait(5)
+  expect rig.app.play.tick == 0
+}
+
+test "every play of a game ends with its account, and then another game can start" {
+  var rig = Rig.new(each(1, 2))
+  while rig.app.phase is :ready {
+    _ = rig.press(" t")
+    while rig.app.is_moving() { rig.app.tick() }
+    screen = rig.press("")
+    expect screen.contains("The play")
+      and screen.contains(account.outs_phrase(rig.app.play.bases.outs).words().last() else "?")
+    shown = rig.app.runs()
+    _ = rig.press("\r")
+    expect rig.app.game.runs == shown
+  }
+
+  expect rig.press("").contains("Final score")
+  expect rig.press(" ").contains("You 0   Bottom of the 7th")
 }

@@ -29,9 +29,9 @@ fn main() {
   :started(child) = exec.start(program, options) else panic("it didn't start")
   terminal = Exec.stream(child, :input) else panic("it has no terminal")
   var screen = tui.Pane.new(80, 24, 0)
-  wait_for(terminal, edit screen, "0 feet")
-  terminal.add("q".bytes)
-  wait_for(terminal, edit screen, "90 feet")
+  wait_for(terminal, edit screen, "steps up")
+  terminal.add(" ".bytes)
+  wait_for(terminal, edit screen, "Tanaka hits")
   terminal.add("\x1b".bytes)
 
   // Read to the end, since it can't end while the terminal's buffer is full.
