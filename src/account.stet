@@ -1,7 +1,7 @@
 // Puts a play into words.
 import ./bases { Origin }
 import ./choice { Race }
-import ./field { base_name }
+import ./field { base_name, to_base }
 import ./fielders { Position, Throw }
 import ./play { Event, Happening, Out, Play }
 import ./runner { Base, Spot, leg, ticks_per_second }
@@ -125,10 +125,6 @@ fn place(spot: Spot) -> Text {
   nearest = (spot + leg / 2) / leg
   if (spot - nearest * leg).abs() <= leg / 8 { return "at {base_name(nearest)}" }
   "between {base_name(spot / leg)} and {base_name(spot / leg + 1)}"
-}
-
-fn to_base(base: Base) -> Text {
-  if base == 4 { "home" } else { "to {base_name(base)}" }
 }
 
 fn capitalized(text: Str) -> Text { text[..1].upper_ascii() + text[1..] }

@@ -22,6 +22,7 @@ pub type App {
   pub readonly play: Play,
   pub readonly phase: Phase = :ready,
   pub readonly pace: Pace = :normal,
+  pub readonly is_reading_guide: Bool = true,
 }
 
 pub fn App.new(seed: Int) -> App {
@@ -30,7 +31,13 @@ pub fn App.new(seed: Int) -> App {
   App { seed, game, play }
 }
 
-pub fn App.is_moving(self) -> Bool { @phase is :live | :dead(_) }
+pub fn App.is_moving(self) -> Bool { not @is_reading_guide and @phase is :live | :dead(_) }
+
+// A live play stays paused afterward, so that the player can get their bearings.
+pub fn App.toggle_guide(edit self) {
+  @is_reading_guide = not @is_reading_guide
+  if @phase is :live { @phase = :paused }
+}
 
 pub fn App.tick(edit self) {
   if @phase is :dead(ticks) {
@@ -43,6 +50,7 @@ pub fn App.tick(edit self) {
 
 // What Space does.
 pub fn App.proceed(edit self) {
+  if @is_reading_guide { return @toggle_guide() }
   match @phase {
     :ready | :paused => @phase = :live
     :live => @phase = :paused
@@ -52,7 +60,7 @@ pub fn App.proceed(edit self) {
       @phase = if @game.result is none { :ready } else { :final }
       if @game.result is none { @play = @game.next_play() }
     }
-    :final => self = App { ..App.new(@seed +% 1), pace: @pace }
+    :final => self = App { ..App.new(@seed +% 1), pace: @pace, is_reading_guide: false }
   }
 }
 
@@ -61,7 +69,7 @@ pub fn App.change_pace(edit self, steps: Int) {
 }
 
 pub fn App.give_order(edit self, who: Origin, order: Order) {
-  if @phase is :live | :paused { @play.give_order(who, order) }
+  if @phase is :live | :paused and not @is_reading_guide { @play.give_order(who, order) }
 }
 
 // Leaves out those who are already making for a base that they have to reach, so that calling

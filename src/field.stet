@@ -43,6 +43,11 @@ pub table base_name(base: Base) -> Str {
   else => "home"
 }
 
+// As in "throws to second" or "throws home".
+pub fn to_base(base: Base) -> Text {
+  if base == 4 { "home" } else { "to {base_name(base)}" }
+}
+
 pub fn path_point(spot: Spot) -> Point {
   behind = min(spot / leg, 3)
   base_point(behind).part_way_to(base_point(behind + 1), F64(spot - behind * leg) / F64(leg))

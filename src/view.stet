@@ -3,8 +3,10 @@ import extra/term_ui as ui
 import extra/tui { Run, Style }
 import ./account { Tone }
 import ./app { App }
+import ./cards
 import ./controls { keys_for, keys_for_all }
 import ./game { visitors_runs }
+import ./guide
 import ./park
 
 const min_columns = 80
@@ -32,6 +34,7 @@ pub fn show(edit app: App) {
 fn show_game(edit app: App) {
   scoreboard(app)
   match app.phase {
+    _ if app.is_reading_guide => guide.show()
     :ready | :live | :paused | :dead(_) => field_screen(app)
     :account => account_screen(app)
     :final => final_screen(app)
@@ -45,6 +48,7 @@ fn show_game(edit app: App) {
 fn handle_key(edit app: App, key: tui.Key) -> Bool {
   match key {
     :char(' ') | :enter => app.proceed()
+    :char('?' | 'h' | 'H') => app.toggle_guide()
     :char('-') => app.change_pace(-1)
     :char('+' | '=') => app.change_pace(1)
     :char(letter) => {
@@ -71,7 +75,11 @@ fn scoreboard(app: App) {
 }
 
 fn field_screen(app: App) {
-  ui.canvas((edit frame) => park.draw(edit frame, app.play))
+  ui.row(height: :fill, () => {
+    ui.canvas((edit frame) => park.draw(edit frame, app.play))
+    cards.show(app.play, app.game.players())
+  })
+
   ui.column(height: :fixed(2), padding: (1, 0), () => {
     names = app.game.names()
     if app.phase is :ready {
@@ -124,16 +132,22 @@ fn final_screen(app: App) {
 
 fn footer(app: App) {
   action = match app.phase {
+    _ if app.is_reading_guide => "play ball"
     :ready => "swing"
     :live => "pause"
-    :paused => "resume (you can give orders now)"
+    :paused => "resume (orders still work)"
     :dead(_) => "read the account"
     :account => "go on"
     :final => "play again"
   }
 
   var runs = List<Run>()
-  for (key, help) in [("Space", action), ("- +", "{app.pace.name} speed"[..]), ("Esc", "quit")] {
+  for (key, help) in [
+    ("Space", action),
+    ("- +", "{app.pace.name} speed"[..]),
+    ("?", "guide"),
+    ("Esc", "quit"),
+  ] {
     runs.push(Run { text: " {key}", style: Style { color: :cyan, bold: true } })
     runs.push(Run { text: " {help} " })
   }

@@ -3,7 +3,9 @@
 type Rig { app: App, session: ui.Session }
 
 fn Rig.new(seed: Int) -> Rig {
-  Rig { app: App.new(seed), session: ui.Session.new((80, 24)) }
+  var rig = Rig { app: App.new(seed), session: ui.Session.new((80, 24)) }
+  _ = rig.press(" ")  // This closes the guide.
+  rig
 }
 
 // Returns the text on the screen after these keys are typed.
@@ -94,4 +96,12 @@ test "every play of a game ends with its account, and then another game can star
 
   expect rig.press("").contains("Final score")
   expect rig.press(" ").contains("You 0   Bottom of the 7th")
+}
+
+test "the whole guide fits on the screen, and opening it pauses a play" {
+  var rig = swung()
+  screen = rig.press("?e")
+  expect screen.contains("Must advance") and screen.contains("Must return")
+  expect screen.contains("home!") and not screen.contains("…")
+  expect rig.press(" ").contains("resume") and rig.goals() == [1, 1, 2]
 }

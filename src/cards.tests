@@ -1,0 +1,32 @@
+import ./helpers { deep_fly, grounder_to_short, set_up }
+
+fn Play.run(edit self, ticks: Int) {
+  for _ in 0..ticks { @step() }
+}
+
+fn said(play: Play, who: Origin) -> Text { status(play, who).text.trim() }
+
+test "a card says who is forced, for as long as they are" {
+  var play = set_up(grounder_to_short, 0, [1, 3])
+  expect said(play, 0) == "At bat" and said(play, 1) == "On first"
+  play.run(10)
+  expect said(play, 1) == "FORCED to second" and said(play, 3) == "On third"
+  play.run(30)
+  expect is_hunted(play, 1) and not is_hunted(play, 0)
+  play.run(30)
+  expect said(play, 1) == "OUT" and not is_hunted(play, 1)
+}
+
+test "a card follows a runner's orders, and warns of a tag-up" {
+  var play = set_up(deep_fly, 0, [2])
+  play.give_order(2, :send)
+  play.run(30)
+  expect said(play, 2) == "Going to third"
+    and track(play.bases.runner(2)) == "2 ·····►············ 3"
+  play.give_order(2, :turn_back)
+  expect said(play, 2) == "Back to second"
+  play.give_order(2, :hold)
+  expect said(play, 2) == "Holding"
+  play.run(60)
+  expect said(play, 2) == "MUST RETURN to second"
+}
