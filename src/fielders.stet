@@ -6,7 +6,7 @@ import ./runner { Base }
 
 pub table Position | label: Str | title: Str           | angle: F64 | depth: F64 {
   pitcher          | "P"        | "the pitcher"        | 0.0        | 60.5
-  catcher          | "C"        | "the catcher"        | 180.0      | 5.0
+  catcher          | "C"        | "the catcher"        | 180.0      | 7.0
   first            | "1B"       | "the first baseman"  | 36.0       | 112.0
   second           | "2B"       | "the second baseman" | 15.0       | 142.0
   third            | "3B"       | "the third baseman"  | -35.0      | 112.0

@@ -113,7 +113,7 @@ pub fn draw(edit frame: Frame, play: Play) {
   }
 
   draw_aim(edit frame, lens, play)
-  for position in Position.all { draw_fielder(edit frame, lens, play, position) }
+  draw_fielders(edit frame, lens, play)
   if play.tick > 0 { draw_ball(edit frame, lens, play) }
 
   for who in 0..4 {
@@ -129,15 +129,25 @@ pub table arm_mark(arm: Arm) -> Str {
   :strong  => "+"
 }
 
-// The label goes beside the fielder, on the outside, so that it doesn't hide a base or a runner.
-fn draw_fielder(edit frame: Frame, lens: Lens, play: Play, position: Position) {
-  label = "{position.label}{arm_mark(play.defense.arm(position))}"
-  (column, row) = lens.cell(play.defense.point(position))
-  start = if column < lens.home_column { column - label.size } else { column + 1 }
-  if play.ball is :held(grip) and grip.by == position {
-    frame.put(start, row, label, Style { color: chalk, background: :numbered(160), bold: true })
-  } else {
-    mark(edit frame, lens, (start, row), label, :numbered(252))
+// A label goes beside its fielder, on the outside, so that it doesn't hide a base or a runner. If
+// another label is in the way, it moves up.
+fn draw_fielders(edit frame: Frame, lens: Lens, play: Play) {
+  var taken = Set<(Int, Int)>()
+  holder: Position? = if play.ball is :held(grip) { grip.by } else { none }
+  for position in Position.all.sorted_by(position => holder != position) {
+    label = "{position.label}{arm_mark(play.defense.arm(position))}"
+    (column, true_row) = lens.cell(play.defense.point(position))
+    start = if column < lens.home_column { column - label.size } else { column + 1 }
+
+    var row = true_row
+    while taken.has((start, row)) or taken.has((start + label.size - 1, row)) { row -= 1 }
+    for cell in start - 1..=start + label.size { taken.add((cell, row)) }
+
+    if holder == position {
+      frame.put(start, row, label, Style { color: chalk, background: :numbered(160), bold: true })
+    } else {
+      mark(edit frame, lens, (start, row), label, :numbered(252))
+    }
   }
 }
 
