@@ -49,7 +49,7 @@ fn quarry_of(event: Event) -> Origin? {
 
 // Where each runner ended up, lead runner first, and what the play was worth.
 pub fn summary(play: Play, names: Names) -> Text {
-  require play.is_over
+  require play.is_over()
 
   var sentences = List<Text>()
   for who in reverse 0..4 {

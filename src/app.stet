@@ -44,7 +44,7 @@ pub fn App.tick(edit self) {
     @phase = if ticks < ticks_to_linger { :dead(ticks + 1) } else { :account }
   } else if @phase is :live {
     @play.step()
-    if @play.is_over { @phase = :dead(0) }
+    if @play.is_over() { @phase = :dead(0) }
   }
 }
 

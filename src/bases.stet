@@ -1,6 +1,6 @@
 // The rules of the base paths for one play: who is forced, who is safe, who is out and who scores.
 // This module knows nothing about fielders, and is only told what they do with the ball.
-import ./runner { Base, Runner, Speed, Spot, leg }
+import ./runner { Base, Runner, Speed, Spot, acceleration, leg }
 
 // A runner is known by the base where they began the play, so the batter is 0.
 pub type Origin = Int where 0 <= it <= 3
@@ -34,6 +34,44 @@ pub type Bases {
     }
   }
   claim every who in 0..4 { @entries[who].runner.spot >= who * leg }
+  claim if @outs == 3 {
+    any who in 0..4 { @entries[who].status is :out }
+  }
+  // A runner is home only at the plate, once the ball has come down, and with no tag-up owed.
+  claim every who in 0..4 {
+    if @entries[who].status is :home {
+      @entries[who].runner.spot == 4 * leg
+        and @flight is not :in_air
+        and not @entries[who].must_tag_up
+    }
+  }
+  claim every method {
+    every who in 0..4 { may_follow((old @entries)[who], @entries[who], who) }
+  }
+  // A runner who's on their own base can't be put out, apart from the batter by a catch.
+  claim every method {
+    every who in 0..4 {
+      if (old self).is_running(who)
+          and is_on_own_base(old @entries, who)
+          and @entries[who].status is :out {
+        who == 0 and old @flight == :in_air and @flight == :caught
+      }
+    }
+  }
+  // Nothing changes the score after the third out.
+  claim every method {
+    if old @outs == 3 { @outs == 3 and @runs() == (old self).runs() }
+  }
+
+// What can become of a runner in one move: nobody appears, vanishes or comes back, nobody reverses
+// at once, and only touching the original base pays off a tag-up.
+spec fn may_follow(before: Entry, after: Entry, origin: Int) -> Bool {
+  (before.status is :absent) == (after.status is :absent)
+    and (before.status is :running or after.status == before.status)
+    and min(before.runner.velocity - acceleration, 0) <= after.runner.spot - before.runner.spot
+    and after.runner.spot - before.runner.spot <= max(before.runner.velocity + acceleration, 0)
+    and (not before.must_tag_up or after.must_tag_up or after.runner.spot == origin * leg)
+}
 
 // Starts a play as the ball leaves the bat. `on_base` has the speeds of those on first to third.
 pub fn Bases.new(outs: Outs, batter: Speed, on_base: [Speed?; 3]) -> Bases {
@@ -69,8 +107,18 @@ spec fn has_lost_base(entries: [Entry; 4], who: Int) -> Bool {
   entries[who].status is :running and (who == 0 or has_lost_base(entries, who - 1))
 }
 
+spec fn must_advance(entries: [Entry; 4], who: Origin) -> Bool {
+  has_lost_base(entries, who) and entries[who].runner.spot < (who + 1) * leg
+}
+
+spec fn is_on_own_base(entries: [Entry; 4], who: Origin) -> Bool {
+  entries[who].runner.spot % leg == 0
+    and not must_advance(entries, who)
+    and not entries[who].must_tag_up
+}
+
 pub fn Bases.is_forced(self, who: Origin) -> Bool {
-  claim result == (has_lost_base(@entries, who) and @entries[who].runner.spot < (who + 1) * leg)
+  claim result == must_advance(@entries, who)
 
   @runner(who).last_base() == who and @entries[..who + 1].all(entry => entry.status is :running)
 }
@@ -114,7 +162,10 @@ pub fn Bases.land_ball(edit self) {
 
 // The batter is out, and runners who have left their bases start back to tag up.
 pub fn Bases.catch_ball(edit self) {
-  require @flight is :in_air and @outs < 3
+  require @flight is :in_air and @outs < 3 and @is_running(0)
+  claim every who in 1..4 {
+    if @is_running(who) and @runner(who).spot != who * leg { @entries[who].must_tag_up }
+  }
 
   @flight = :caught
   @entries[0].status = :out
@@ -138,6 +189,8 @@ pub fn Bases.step(edit self) {
 }
 
 fn Bases.move(edit self, who: Origin) {
+  require @outs < 3
+
   if not @is_running(who) { return }
   (low, high) = @room(who)
   @entries[who].runner.step(low, high)
@@ -180,6 +233,21 @@ pub fn Bases.base_owed(self, who: Origin) -> Base? {
 
 // A fielder with the ball tags the runner, or the base that they owe. Returns whether they're out.
 pub fn Bases.put_out(edit self, who: Origin) -> Bool {
+  spec was_forced = must_advance(old @entries, who)
+  claim result
+    == (old @outs < 3 and (old self).is_running(who) and not is_on_own_base(old @entries, who))
+  claim if result {
+    @entries[who].status is :out and @outs == old @outs + 1
+  } else {
+    identical(self, old self)
+  }
+
+  claim every other in 0..4 { other == who or @entries[other] == (old @entries)[other] }
+  claim if result and @outs == 3 and was_forced { @runs() == 0 }
+  claim if result and not was_forced {
+    @runs() == (old @entries).count(each => each.status is :home)
+  }
+
   if @outs == 3 or not @is_running(who) or @is_safe(who) { return false }
   @ended_by_force = @outs == 2 and @is_forced(who)
   @entries[who].status = :out
@@ -194,7 +262,8 @@ pub fn Bases.is_settled(self) -> Bool {
 
 fn Bases.is_at_rest(self, who: Origin) -> Bool {
   runner = @runner(who)
-  not @is_running(who) or (@is_safe(who) and runner.goal == runner.last_base())
+  not @is_running(who)
+    or (@is_safe(who) and runner.last_base() < 4 and runner.goal == runner.last_base())
 }
 
 pub fn Bases.runs(self) -> Size {
@@ -204,12 +273,26 @@ pub fn Bases.runs(self) -> Size {
 // How the play ended for a runner, or none if nobody began there.
 pub fn Bases.fate(self, who: Origin) -> Fate? {
   require @is_settled()
+  claim (result is none) == (@entries[who].status is :absent)
+  claim (result == :out) == (@entries[who].status is :out)
+  claim (result == :home) == (@entries[who].status is :home)
+  claim if result is some(:safe(base)) {
+    1 <= base <= 3 and (@outs == 3 or @runner(who).spot == base * leg)
+  }
 
   match @entries[who].status {
     :absent => none
     :out => :out
     :home => :home
     :running => :safe(@final_base(who))
+  }
+}
+
+// No two runners end on the same base, and they end in the order that they began.
+pub proof fn bases_are_separate(bases: Bases, behind: Origin, ahead: Origin) {
+  require bases.is_settled() and behind < ahead
+  claim if bases.fate(behind) is some(:safe(lower)) and bases.fate(ahead) is some(:safe(higher)) {
+    lower < higher
   }
 }
 

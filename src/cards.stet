@@ -42,7 +42,7 @@ fn card(play: Play, who: Origin, player: Player) {
     )
     ui.styled_text([status(play, who)], wraps: false)
 
-    if play.bases.is_running(who) and not play.is_over {
+    if play.bases.is_running(who) and not play.is_over() {
       ui.label("    {track(play.bases.runner(who))}")
       key_line(keys_for(who), Style { color: color_of(who), bold: true })
     }
@@ -57,7 +57,7 @@ fn is_hunted(play: Play, who: Origin) -> Bool {
   play.quarry == who
     and play.bases.is_running(who)
     and not play.bases.is_safe(who)
-    and not play.is_over
+    and not play.is_over()
 }
 
 fn status(play: Play, who: Origin) -> Run {

@@ -75,7 +75,7 @@ pub fn Game.next_play(edit self) -> Play {
 
 // Takes in the result of the play that `next_play` last returned.
 pub fn Game.score(edit self, play: Play) {
-  require play.is_over
+  require play.is_over()
 
   players = @players()
   @on_base = [none; 3]

@@ -11,7 +11,7 @@ fn reckless(take play: Play) -> Play {
 
 // Waits a second to read the ball, and then takes each base that looks safe.
 fn shrewd(take play: Play) -> Play {
-  while not play.is_over {
+  while not play.is_over() {
     if play.tick >= 20 and play.tick % 10 == 0 {
       for who in reverse 0..4 {
         if is_worth_sending(play, who) { play.give_order(who, :send) }

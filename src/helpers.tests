@@ -24,7 +24,7 @@ pub fn set_up(hit: Hit, outs: Outs, occupied: [Int]) -> Play {
 }
 
 pub fn finish(take play: Play, cues: [Cue]) -> Play {
-  while not play.is_over {
+  while not play.is_over() {
     for cue in cues {
       if cue.tick == play.tick { play.give_order(cue.who, cue.order) }
     }

@@ -54,12 +54,10 @@ pub type Play {
   // The runner that the fielders are after.
   pub readonly quarry: Origin? = none,
   pub readonly log: List<Happening> = [],
-  pub readonly is_over: Bool = false,
   // Which way each runner last moved since leaving a base.
   directions: [Int; 4] = [0; 4],
   quiet_ticks: Size = 0,
 }
-  claim if @is_over { @bases.is_settled() }
 
 pub fn Play.new(hit: Hit, bases: Bases, arms: [Arm; 9]) -> Play {
   var defense = Defense.new(arms)
@@ -67,8 +65,16 @@ pub fn Play.new(hit: Hit, bases: Bases, arms: [Arm; 9]) -> Play {
   Play { hit, bases, defense, ball: :batted(pickup) }
 }
 
+// The umpire waits a moment after the ball is back in the infield, in case anyone wants to run.
+pub fn Play.is_over(self) -> Bool {
+  claim if result { @bases.is_settled() }
+
+  can_anyone_run = @bases.outs < 3 and [0, 1, 2, 3].any(who => @bases.is_running(who))
+  @bases.is_settled() and (not can_anyone_run or @quiet_ticks >= time_to_call_time)
+}
+
 pub fn Play.give_order(edit self, who: Origin, order: Order) {
-  if not @is_over { @bases.give_order(who, order) }
+  if not @is_over() { @bases.give_order(who, order) }
 }
 
 pub fn Play.ball_point(self) -> Point {
@@ -82,7 +88,7 @@ pub fn Play.ball_point(self) -> Point {
 
 // The runners move before the ball does, so a tie goes to the runner.
 pub fn Play.step(edit self) {
-  if @is_over { return }
+  if @is_over() { return }
   @tick += 1
   @move_runners()
   @defense.step(@tick)
@@ -91,8 +97,6 @@ pub fn Play.step(edit self) {
 
   is_ball_in = @ball is :held(grip) and @defense.point(grip.by).is_in_infield()
   @quiet_ticks = if is_ball_in and @bases.is_settled() { @quiet_ticks + 1 } else { 0 }
-  can_anyone_run = @bases.outs < 3 and [0, 1, 2, 3].any(who => @bases.is_running(who))
-  @is_over = @bases.is_settled() and (not can_anyone_run or @quiet_ticks >= time_to_call_time)
 }
 
 fn Play.record(edit self, event: Event) { @log.push(Happening { tick: @tick, event }) }

@@ -70,7 +70,7 @@ test "a batter who gets trapped between bases buys a run, even as the third out"
 fn umpire(seed: Int) {
   (start, cues) = scramble(seed)
   var play = copy start, left_early = [false; 4]
-  while not play.is_over {
+  while not play.is_over() {
     for cue in cues {
       if cue.tick == play.tick { play.give_order(cue.who, cue.order) }
     }

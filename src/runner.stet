@@ -61,10 +61,9 @@ pub fn Runner.step(edit self, low: Spot, high: Spot) {
   require low <= @spot <= high
   claim low <= @spot <= high
 
-  // Nobody gets up to speed at once, in either direction.
-  claim min(old @velocity, 0) - acceleration
-    <= @spot - old @spot
-    <= max(old @velocity, 0) + acceleration
+  // A runner gains speed gradually, and has to stop before going the other way.
+  claim min(old @velocity - acceleration, 0) <= @spot - old @spot
+  claim @spot - old @spot <= max(old @velocity + acceleration, 0)
 
   // Only a base or a teammate stops a runner short. Otherwise, it takes time to slow down too.
   claim @is_on_base()
