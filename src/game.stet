@@ -1,5 +1,4 @@
 // A game: the last three innings, in which the player has a lead to overcome.
-import arrays
 import random { Rng }
 import ./account { Names }
 import ./bases { Bases, Outs }
@@ -63,13 +62,16 @@ fn Game.start_inning(edit self) {
 pub fn Game.players(self) -> [Player?; 4] { [@batter, @on_base[0], @on_base[1], @on_base[2]] }
 
 pub fn Game.names(self) -> Names {
-  arrays.map(@players(), player => Text(player?.title else ""))
+  var names: Names = ["", "", "", ""]
+  for who, player in @players() { names[who] = player?.title else "" }
+  names
 }
 
 pub fn Game.next_play(edit self) -> Play {
   require @result is none
 
-  bases = Bases.new(@outs, @batter.speed, arrays.map(@on_base, player => player?.speed))
+  [first, second, third] = @on_base
+  bases = Bases.new(@outs, @batter.speed, [first?.speed, second?.speed, third?.speed])
   Play.new(Hit.random(edit @rng), bases, @arms)
 }
 

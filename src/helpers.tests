@@ -1,5 +1,4 @@
 // Set plays, and a way to run them.
-import arrays
 import random
 import ./bases { Bases, Fate, Order, Origin, Outs }
 import ./fielders
@@ -18,8 +17,8 @@ pub fn at(tick: Int, who: Origin, order: Order) -> Cue { Cue { tick, who, order 
 
 // Everyone has average legs and an average arm.
 pub fn set_up(hit: Hit, outs: Outs, occupied: [Int]) -> Play {
-  on_base =
-    arrays.map([1, 2, 3], base => if occupied.has(base) { runner.Speed.of(132) } else { none })
+  var on_base: [runner.Speed?; 3] = [none; 3]
+  for base in occupied { on_base[base - 1] = 132 }
   Play.new(hit, Bases.new(outs, 132, on_base), [:average; 9])
 }
 
