@@ -1,13 +1,14 @@
 // What the screen shows, and what each key does.
 import extra/term_ui as ui
 import extra/tui { Run, Style }
-import ./account { Tone }
+import ./account { Names, Tone }
 import ./app { App }
 import ./cards
 import ./controls { keys_for, keys_for_all }
 import ./game { visitors_runs }
 import ./guide
 import ./park
+import ./play { Play }
 
 const min_columns = 80
 const min_rows = 24
@@ -36,7 +37,7 @@ fn show_game(edit app: App) {
   match app.phase {
     _ if app.is_reading_guide => guide.show()
     :ready | :live | :paused | :dead(_) => field_screen(app)
-    :account => account_screen(app)
+    :account => account_screen(app.play, app.game.names())
     :final => final_screen(app)
   }
 
@@ -98,11 +99,10 @@ table tone_style(tone: Tone) -> Style {
   :bad   => Style { color: :red, bold: true }
 }
 
-fn account_screen(app: App) {
-  names = app.game.names()
+fn account_screen(play: Play, names: Names) {
   ui.panel("The play", height: :fill, padding: (1, 0), () => {
     ui.scroll("story", () => {
-      for line in account.story(app.play, names) {
+      for line in account.story(play, names) {
         ui.row(gap: 1, () => {
           ui.label(account.seconds(line.tick), style: dim, align: :right, width: :fixed(6))
           ui.text(line.text, style: tone_style(line.tone), width: :fill)
@@ -111,7 +111,7 @@ fn account_screen(app: App) {
     })
 
     ui.separator()
-    ui.text(account.summary(app.play, names), style: bold)
+    ui.text(account.summary(play, names), style: bold)
   })
 }
 
@@ -137,7 +137,7 @@ fn footer(app: App) {
     :live => "pause"
     :paused => "resume (orders still work)"
     :dead(_) => "read the account"
-    :account => "go on"
+    :account => "go on (arrows scroll)"
     :final => "play again"
   }
 

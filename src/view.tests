@@ -1,4 +1,6 @@
 // A Session runs the view with no terminal.
+import random
+import ./helpers { finish, scramble }
 
 type Rig { app: App, session: ui.Session }
 
@@ -104,4 +106,36 @@ test "the whole guide fits on the screen, and opening it pauses a play" {
   expect screen.contains("Must advance") and screen.contains("Must return")
   expect screen.contains("home!") and not screen.contains("…")
   expect rig.press(" ").contains("resume") and rig.goals() == [1, 1, 2]
+}
+
+test "an account that's too long for the screen scrolls" {
+  plays = List.filled_by(300, seed => {
+    (start, cues) = scramble(seed)
+    finish(start, cues)
+  })
+
+  longest = plays.max_by(play => play.log.size) else panic("there are plays")
+  names: Names = ["Abe", "Bo", "Cy", "Dot"]
+  ending = account.story(longest, names).last()?.text else panic("there's always a hit")
+
+  var session = ui.Session.new((120, 10))
+  keys = each("", "\x1b[F")
+  session.send_keys(keys)
+  screen = session
+    .render((edit provider) => with ui.View = edit provider { account_screen(longest, names) })
+    .text()
+  expect screen.contains("Abe hits") == keys.is_empty()
+  expect keys.is_empty() or screen.contains(ending)
+}
+
+test "mashing keys gets through a game, and nothing on the screen is cut short" {
+  seed = each(0..4)
+  var rig = Rig.new(seed), rng = random.new(seed)
+  while rig.app.phase is not :final {
+    key = rng.choice("qwertasdfgzxcvb   ?".char_list()) else panic("there are keys")
+    expect not rig.press("{key}").contains("…")
+    for _ in 0..10 {
+      if rig.app.is_moving() { rig.app.tick() }
+    }
+  }
 }

@@ -1,6 +1,6 @@
 // Types into the built program, PROGRAM, on a terminal of its own, and checks what it draws.
 //
-// Keep this to starting, a key or two and quitting. Test whole screens with a ui.Session.
+// It plays one ball at full speed, reads the account and quits.
 import exec
 import net
 import settings
@@ -25,7 +25,6 @@ fn main() {
     input_permit: exec.any_input(),
   }
 
-  // To pass arguments, write "{program} ARG" in place of `program`.
   :started(child) = exec.start(program, options) else panic("it didn't start")
   terminal = Exec.stream(child, :input) else panic("it has no terminal")
   var screen = tui.Pane.new(80, 24, 0)
@@ -34,6 +33,8 @@ fn main() {
   wait_for(terminal, edit screen, "steps up")
   terminal.add(" ".bytes)
   wait_for(terminal, edit screen, "Tanaka hits")
+  terminal.add("+t".bytes)
+  wait_for(terminal, edit screen, "The play")
   terminal.add("\x1b".bytes)
 
   // Read to the end, since it can't end while the terminal's buffer is full.
