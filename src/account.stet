@@ -105,7 +105,7 @@ fn sentence(event: Event, names: Names) -> Text {
 }
 
 fn throwing(by: Position, throw: Throw, base: Base) -> Text {
-  "{by.title} {if throw.is_relay { "starts a relay" } else { "throws" }} {to_base(base)}"
+  "{by.title} {if throw.is_relay { "relays" } else { "throws" }} {to_base(base)}"
 }
 
 fn timing(race: Race) -> Text {

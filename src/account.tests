@@ -21,7 +21,7 @@ test "a run that a decoy bought" {
   expect told(finish(set_up(single_to_left, 0, [2]), cues)) == """
     Abe hits a line drive to left field.
     The left fielder picks it up.
-    With no play on anyone, the left fielder starts a relay home.
+    With no play on anyone, the left fielder relays home.
     The shortstop throws to second for Abe (ball 0.95s, runner 1.55s).
     The second baseman runs at Abe.
     Abe is tagged out at second by the second baseman.
@@ -64,4 +64,10 @@ test "the story has a line for each out and each runner who got home, and no oth
     expect outs == Int(fate == :out) and runs == Int(fate == :home)
     expect summary(play, names()).contains(name) == (fate is not none)
   }
+}
+
+test "every line fits under the park on the narrowest screen" {
+  (start, cues) = scramble(each(0..500))
+  longest_names: Names = ["Tanaka", "Okafor", "Haddad", "Tanaka"]
+  for line in story(finish(start, cues), longest_names) { expect line.text.char_count() <= 78 }
 }
