@@ -38,6 +38,9 @@ pub type Game {
 }
 
 pub fn Game.new(seed: Int) -> Game {
+  claim result.inning == 7 and result.outs == 0 and result.runs == 0 and result.result is none
+  claim has_previous_batters_on(result.on_base, result.batter)
+
   var rng = random.new(seed)
   arms = fielders.random_arms(edit rng)
   var game = Game { rng, arms }
@@ -56,6 +59,15 @@ fn Game.start_inning(edit self) {
     1 => [trailing, none, lead]
     else => [none, trailing, lead]
   }
+}
+
+// Two are on base, and the one who batted earlier is ahead.
+spec fn has_previous_batters_on(on_base: [Player?; 3], batter: Player) -> Bool {
+  (lead, trailing) = (Player.all[(Int(batter) + 7) % 9], Player.all[(Int(batter) + 8) % 9])
+  [first, second, third] = on_base
+  (first == trailing and second == lead and third is none)
+    or (first == trailing and second is none and third == lead)
+    or (first is none and second == trailing and third == lead)
 }
 
 // The batter, and then whoever is on first, second and third.
@@ -77,7 +89,42 @@ pub fn Game.next_play(edit self) -> Play {
 
 // Takes in the result of the play that `next_play` last returned.
 pub fn Game.score(edit self, play: Play) {
-  require play.is_over()
+  require play.is_over() and @result is none
+
+  // Each runner who got home is a run, unless the third out was a force.
+  spec got_home = play.bases.entries.count(entry => entry.status is :home)
+  claim @runs == old @runs + if play.bases.ended_by_force { 0 } else { got_home }
+
+  // The game is won as soon as the lead is taken, and is otherwise played to the last out.
+  spec is_last_out = old @inning == 9 and play.bases.outs == 3
+  claim (@result == :won) == (@runs > visitors_runs)
+  claim (@result == :tied) == (is_last_out and @runs == visitors_runs)
+  claim (@result == :lost) == (is_last_out and @runs < visitors_runs)
+
+  // Nobody's turn at bat is skipped, even between innings.
+  claim Int(@batter) == (Int(old @batter) + 1) % 9
+
+  // A new inning starts with the two previous batters on base. Until then, the outs carry over,
+  // and each base has the player who ended the play on it, and nobody else.
+  spec is_new_inning =
+    play.bases.outs == 3 and old @inning < 9 and old @runs + play.bases.runs() <= visitors_runs
+  claim if is_new_inning {
+    @inning == old @inning + 1 and @outs == 0 and has_previous_batters_on(@on_base, @batter)
+  } else {
+    @inning == old @inning and @outs == play.bases.outs
+  }
+
+  claim every who in 0..4 {
+    if not is_new_inning and play.bases.fate(who) is some(:safe(base)) {
+      @on_base[base - 1] == (old self).players()[who]
+    }
+  }
+
+  claim every base in 1..4 {
+    if not is_new_inning and @on_base[base - 1] is not none {
+      any who in 0..4 { play.bases.fate(who) == :safe(base) }
+    }
+  }
 
   players = @players()
   @on_base = [none; 3]

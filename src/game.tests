@@ -1,5 +1,5 @@
 import ./bases { Origin }
-import ./helpers { at, finish }
+import ./helpers { at, finish, grounder_to_short, set_up, single_to_left }
 
 // Doesn't touch a key.
 fn idle(take play: Play) -> Play { finish(play, []) }
@@ -76,4 +76,35 @@ test "runners keep their bases for the next play, and a new inning starts with t
       if play.bases.fate(who) is some(:safe(base)) { expect game.players()[base] == player }
     }
   }
+}
+
+// Two are out, with Kim on third and Walsh at bat.
+fn last_chance(inning: Inning, runs: Size) -> Game {
+  Game { ..Game.new(0), inning, runs, outs: 2, batter: :walsh, on_base: [none, none, :kim] }
+}
+
+test "a run that a force cancels isn't added to the score, and can't save the game" {
+  play = finish(set_up(single_to_left, 2, [3]), [at(0, 3, :send), at(40, 0, :hold)])
+  expect play.bases.fate(3) == :home
+
+  var game = last_chance(9, 6)
+  game.score(play)
+  expect game.runs == 6 and game.result == :lost
+}
+
+test "a run that beats a tag for the third out can lose by less, tie or win" {
+  play = finish(set_up(single_to_left, 2, [3]), [at(0, 3, :send), at(0, 0, :send)])
+  expect play.bases.outs == 3
+
+  (runs, result) = each((5, Result.lost), (6, Result.tied), (7, Result.won))
+  var game = last_chance(9, runs)
+  game.score(play)
+  expect game.runs == runs + 1 and game.result == result
+}
+
+test "after a third out, the next batter in the order leads off, behind the two who just batted" {
+  var game = last_chance(8, 7)
+  game.score(finish(set_up(grounder_to_short, 2, [3]), []))
+  expect game.result is none and game.inning == 9 and game.outs == 0
+  expect game.players().filter_map(player => player) == [:ruiz, :walsh, :kim]
 }
