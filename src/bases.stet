@@ -63,11 +63,12 @@ pub type Bases {
     if old @outs == 3 { @outs == 3 and @runs() == (old self).runs() }
   }
 
-// What can become of a runner in one move: nobody appears, vanishes or comes back, nobody reverses
-// at once, and only touching the original base pays off a tag-up.
+// What can become of a runner in one move: nobody appears, vanishes or comes back, nobody's legs
+// change, nobody reverses at once, and only touching the original base pays off a tag-up.
 spec fn may_follow(before: Entry, after: Entry, origin: Int) -> Bool {
   (before.status is :absent) == (after.status is :absent)
     and (before.status is :running or after.status == before.status)
+    and after.runner.top_speed == before.runner.top_speed
     and min(before.runner.velocity - acceleration, 0) <= after.runner.spot - before.runner.spot
     and after.runner.spot - before.runner.spot <= max(before.runner.velocity + acceleration, 0)
     and (not before.must_tag_up or after.must_tag_up or after.runner.spot == origin * leg)
@@ -76,6 +77,10 @@ spec fn may_follow(before: Entry, after: Entry, origin: Int) -> Bool {
 // Starts a play as the ball leaves the bat. `on_base` has the speeds of those on first to third.
 pub fn Bases.new(outs: Outs, batter: Speed, on_base: [Speed?; 3]) -> Bases {
   require outs < 3
+  claim result.flight is :in_air and result.runs() == 0
+  claim every who in 0..4 {
+    result.runner(who).spot == who * leg and result.runner(who).velocity == 0
+  }
 
   batting = Entry { status: :running, runner: Runner { ..Runner.new(0, batter), goal: 1 } }
   Bases {

@@ -50,6 +50,9 @@ pub type Defense {
   covers: [Position; 4] = [:first, :second, :third, :catcher],
   relay: Position? = none,
 }
+  claim every method {
+    every index in 0..9 { @fielders[index].arm == (old @fielders)[index].arm }
+  }
 
 pub fn random_arms(edit rng: Rng) -> [Arm; 9] {
   var arms: [Arm; 9] = [
@@ -69,6 +72,8 @@ pub fn random_arms(edit rng: Rng) -> [Arm; 9] {
 
 // `arms` is in the order of Position's cases.
 pub fn Defense.new(arms: [Arm; 9]) -> Defense {
+  claim every position: Position { result.arm(position) == arms[Int(position)] }
+
   var fielders = [Fielder { arm: :average, point: mound, target: mound }; 9]
   for index, position in Position.all {
     point = Point.at_angle(position.angle, position.depth)

@@ -49,3 +49,55 @@ test "the chaser really gets to the ball, and each base has its own cover" (seed
   expect Set.of(defense.covers).size == 4
   expect not (pickup.is_catch and hit.kind is :grounder)
 }
+
+// The center fielder has the ball 300 feet from home, and the shortstop is set to relay it at 150.
+fn lined_up(outfielder: Arm, relay: Arm) -> Defense {
+  var defense = Defense { ..Defense.new([:average; 9]), relay: :shortstop }
+  (deep, halfway) = (Point { x: 0.0, y: 300.0 }, Point { x: 0.0, y: 150.0 })
+  defense.fielders[Int(Position.center)] = Fielder { arm: outfielder, point: deep, target: deep }
+  defense.fielders[Int(Position.shortstop)] = Fielder {
+    arm: relay,
+    point: halfway,
+    target: halfway,
+  }
+
+  defense
+}
+
+fn ticks_to_home(outfielder: Arm, relay: Arm) -> Size {
+  lined_up(outfielder, relay).delivery(:center, 4).ticks
+}
+
+// 150 feet take a weak arm 48 ticks, an average one 38 and a strong one 32. Two wind-ups and the
+// transfer add 17. Going all the way takes 6 and then 136, 108 or 80.
+test "each leg of a relay is timed by the arm that throws it" {
+  expect ticks_to_home(:weak, :weak) == 48 + 17 + 48
+  expect ticks_to_home(:weak, :strong) == 48 + 17 + 32
+  expect ticks_to_home(:average, :weak) == 38 + 17 + 48
+  expect ticks_to_home(:average, :average) == 38 + 17 + 38
+  expect ticks_to_home(:average, :strong) == 38 + 17 + 32
+  expect ticks_to_home(:strong, :strong) == 32 + 17 + 32
+  expect ticks_to_home(:strong, :weak) == 6 + 80
+}
+
+test "a throw isn't let go until the receiver can be there to meet it" {
+  var defense = lined_up(:strong, :strong)
+  defense.fielders[Int(Position.catcher)].point = Point { x: 0.0, y: -64.0 }
+  expect defense.delivery(:shortstop, 4).throw is some(Throw { wind_up: 28, flight: 32, .. })
+
+  defense.fielders[Int(Position.catcher)].point = Point { x: 0.0, y: -104.0 }
+  expect defense.delivery(:center, 4).ticks == 100
+}
+
+test "every team has three arms of each strength, and they differ from game to game" {
+  teams = List.filled_by(20, seed => {
+    var rng = random.new(seed)
+    random_arms(edit rng)
+  })
+
+  for arms in teams {
+    expect Arm.all.all(strength => arms.count(arm => arm == strength) == 3)
+  }
+
+  expect teams.count(arms => arms == teams[0]) == 1
+}

@@ -2,7 +2,7 @@
 import random { Rng }
 import ./account { Names }
 import ./bases { Bases, Outs }
-import ./fielders { Arm }
+import ./fielders { Arm, Position }
 import ./hit { Hit }
 import ./play { Play }
 import ./runner { Speed }
@@ -81,6 +81,19 @@ pub fn Game.names(self) -> Names {
 
 pub fn Game.next_play(edit self) -> Play {
   require @result is none
+
+  // The play has this game's outs, each player's own legs and each fielder's own arm.
+  claim result.bases.outs == @outs
+  claim every who in 0..4 {
+    match @players()[who] {
+      some(player) =>
+        result.bases.is_running(who) and result.bases.runner(who).top_speed == player.speed
+      none => result.bases.entries[who].status is :absent
+    }
+  }
+
+  claim every position: Position { result.defense.arm(position) == @arms[Int(position)] }
+  claim identical(self, Game { ..old self, rng: @rng })
 
   [first, second, third] = @on_base
   bases = Bases.new(@outs, @batter.speed, [first?.speed, second?.speed, third?.speed])
