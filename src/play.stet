@@ -160,6 +160,20 @@ fn Play.use_ball(edit self, grip: Grip) {
 
 // Lead runners come first, while the force on them still holds. Returns whether there was a tag.
 fn Play.make_outs(edit self, grip: Grip) -> Bool {
+  // Only a runner who was exposed is put out.
+  claim every who in 0..4 {
+    if (old @bases).is_running(who) and not @bases.is_running(who) {
+      is_exposed(old self, grip, who)
+    }
+  }
+
+  // An out on a teammate behind saves nobody. Only a third out on one who's ahead does.
+  claim every who in 0..4 {
+    if is_exposed(old self, grip, who) and @bases.is_running(who) {
+      @bases.outs == 3 and @bases.entries[..who] == (old @bases).entries[..who]
+    }
+  }
+
   var has_tagged = false
   for who in reverse 0..4 {
     out = @out_in_reach(grip, who) else continue
@@ -169,6 +183,17 @@ fn Play.make_outs(edit self, grip: Grip) -> Bool {
   }
 
   has_tagged
+}
+
+// The runner isn't safe, and the fielder can touch the base that they owe, or has had time to get
+// the glove down and can touch them.
+spec fn is_exposed(play: Play, grip: Grip, who: Origin) -> Bool {
+  holder = play.defense.point(grip.by)
+  can_touch_base =
+    play.bases.base_owed(who) is some(base) and holder.distance_to(base_point(base)) <= reach
+  can_tag = play.tick >= grip.since + tag_time
+    and holder.distance_to(path_point(play.bases.runner(who).spot)) <= reach
+  play.bases.is_running(who) and not play.bases.is_safe(who) and (can_touch_base or can_tag)
 }
 
 fn Play.pause_after_tag(edit self, grip: Grip) {

@@ -1,3 +1,4 @@
+import ./bases { Outs }
 import ./helpers {
   at, deep_fly, fates, finish, grounder_to_short, scramble, set_up, single_to_left,
 }
@@ -64,6 +65,50 @@ test "a batter who gets trapped between bases buys a run, even as the third out"
   trapped = finish(set_up(single_to_left, 2, [3]), cues)
   expect fates(trapped) == [:out, none, none, :home] and trapped.bases.runs() == 1
   expect trapped.log.any(each => each.event is :reversed(0, _))
+}
+
+// The catcher has the ball at the plate. The bases are loaded, and the batter is still in the box.
+fn caught_flat_footed(outs: Outs) -> Play {
+  var play = set_up(grounder_to_short, outs, [1, 2, 3])
+  for tick in 1..30 { play.defense.step(tick) }
+  play.bases.land_ball()
+  play.bases.give_order(0, :turn_back)
+  play.ball = :held(Grip { by: :catcher, since: 0, plan: :look, until: 30, is_relay: false })
+  play.tick = 20
+  play
+}
+
+test "a fielder who can reach two runners takes the lead one first, while the force holds" {
+  var play = caught_flat_footed(0)
+  play.step()
+  expect outs(play) == [:forced(4), :tagged(0)]
+
+  play = caught_flat_footed(2)
+  play.step()
+  expect outs(play) == [:forced(4)] and fates(play) == [:safe(1), :safe(2), :safe(3), :out]
+}
+
+// The batter will touch first at tick 100, and a throw gets there at `arrival`.
+fn batter_racing_throw(arrival: Size) -> Play {
+  var play = set_up(grounder_to_short, 0, [])
+  for tick in 1..100 { play.defense.step(tick) }
+  play.bases.land_ball()
+  play.tick = 100 - play.bases.runner(0).ticks_to(1)
+  throw = Throw {
+    receiver: :first,
+    to: base_point(1),
+    is_relay: false,
+    wind_up: 6,
+    flight: arrival,
+  }
+
+  play.ball = :thrown(Toss { throw, from: base_point(3), released: 0 })
+  play
+}
+
+test "a tie goes to the runner, and a ball that's one tick sooner doesn't" {
+  expect fates(finish(batter_racing_throw(100), []))[0] == :safe(1)
+  expect fates(finish(batter_racing_throw(99), []))[0] == :out
 }
 
 // Watches a play as an umpire would, and checks each call against what was on the field.
