@@ -53,6 +53,11 @@ pub fn best_race(races: [Race]) -> Race? {
     every race in races { chosen.margin() >= race.margin() }
   }
 
+  // A sure way to wipe out the play's runs is never passed up.
+  claim if races.any(race => race.cancels_runs and race.margin() >= sure_margin) {
+    result is some(chosen) and chosen.cancels_runs
+  }
+
   winnable = races.filter(race => race.margin() > 0)
   sure = winnable.filter(race => race.is_sure())
   if sure.is_empty() {
@@ -64,6 +69,23 @@ pub fn best_race(races: [Race]) -> Race? {
 
 // Times the ball against one runner. There's no race with one who is safe, out or home.
 pub fn race_with(bases: Bases, defense: Defense, holder: Position, who: Origin) -> Race? {
+  claim (result is not none) == (bases.is_running(who) and not bases.is_safe(who))
+  claim if result is some(race) {
+    race.who == who and race.cancels_runs == (bases.outs == 2 and bases.is_forced(who))
+  }
+
+  // The race is to the base that the runner has to reach, or else the one that they're moving to.
+  claim if result is some(race) {
+    race.base
+      == if bases.is_forced(who) {
+        who + 1
+      } else if bases.entries[who].must_tag_up {
+        who
+      } else {
+        bases.runner(who).heading()
+      }
+  }
+
   if not bases.is_running(who) or bases.is_safe(who) { return none }
   runner = bases.runner(who)
   owed = bases.base_owed(who)

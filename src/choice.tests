@@ -41,3 +41,35 @@ test "each runner is timed to the base that they owe or are heading for" {
   expect races == [race(0, 24, 60), none, none, race(3, 25, 60)]
   expect base_to_guard(bases) == 3
 }
+
+// The runner from second is on the way to third, and the batter has just left the box.
+fn running_on_contact(outs: bases.Outs) -> Bases {
+  var bases = Bases.new(outs, 125, [none, 125, none])
+  bases.land_ball()
+  bases.give_order(2, :send)
+  for _ in 0..5 { bases.step() }
+  bases
+}
+
+test "a fielder with two sure outs takes the lead runner, or with two out the force at first" {
+  outs = each(0..3)
+  (bases, defense) = (running_on_contact(outs), Defense.new([:average; 9]))
+  races = [0, 2].filter_map(who => race_with(bases, defense, :pitcher, who))
+  expect races.count(race => race.is_sure()) == 2
+  expect chosen(races) == if outs == 2 { 0 } else { 2 }
+}
+
+test "a runner who is standing between bases is timed to the nearer one" {
+  runner = Runner { top_speed: 125, spot: 13_499, goal: none }
+  expect runner.heading() == 1 and Runner { ..runner, spot: 13_500 }.heading() == 2
+}
+
+test "the ball is returned one base ahead of the lead runner who can be stopped" {
+  (on_base, base): ([runner.Speed?; 3], Base) = each(
+    ([none, none, none], 2),
+    ([125, none, none], 2),
+    ([125, 125, none], 3),
+    ([125, none, 125], 4),
+  )
+  expect base_to_guard(Bases.new(0, 125, on_base)) == base
+}

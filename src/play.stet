@@ -234,6 +234,8 @@ fn Play.decide(edit self, grip: Grip) {
 }
 
 fn Play.go_after(edit self, grip: Grip, race: Race) {
+  proved require race.ball_time < race.runner_time
+
   @quarry = race.who
   if race.is_cut_off() or @has_time_to_chase(grip, race) { return @chase(grip, race.who) }
 
@@ -262,6 +264,9 @@ fn Play.return_ball(edit self, grip: Grip) {
 }
 
 fn Play.wind_up(edit self, grip: Grip, throw: Throw, base: Base, race: Race?) {
+  // A throw at a runner goes to their base, and only if the ball is timed to get there first.
+  proved require if race is some(run) { run.base == base and run.ball_time < run.runner_time }
+
   @record(:threw(grip.by, throw, base, race))
   @defense.pull_up(grip.by)
   @adopt(grip, :wind_up(throw), throw.wind_up)

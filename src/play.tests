@@ -111,6 +111,51 @@ test "a tie goes to the runner, and a ball that's one tick sooner doesn't" {
   expect fates(finish(batter_racing_throw(99), []))[0] == :out
 }
 
+// The second baseman has had the ball for `held` ticks, and is after the batter, who was held
+// `batter_lead` ticks after passing first. The runner from third has just broken for home, and
+// would be a sure out.
+fn two_off_base(held: Size, batter_lead: Int = 40) -> Play {
+  var play = set_up(grounder_to_short, 0, [3])
+  play.bases.land_ball()
+  play.bases.give_order(0, :send)
+  batter_stop = play.bases.runner(0).ticks_to(1) + batter_lead
+  for tick in 1..=200 {
+    play.bases.step()
+    play.defense.step(tick)
+    if tick == 197 { play.bases.give_order(3, :send) }
+    if tick == batter_stop { play.bases.give_order(0, :hold) }
+  }
+
+  play.tick = 200
+  play.quarry = 0
+  play.ball =
+    :held(Grip { by: :second, since: 201 - held, plan: :chase(0), until: 201, is_relay: false })
+  play
+}
+
+fn next_quarry(take play: Play) -> Origin? {
+  play.step()
+  play.quarry
+}
+
+test "a fielder who's after one runner looks at the others every two seconds, and only then" {
+  glances =
+    List.filled_by(130, index => index + 1).filter(held => next_quarry(two_off_base(held)) == 3)
+  expect glances == [40, 80, 120]
+  expect next_quarry(two_off_base(39)) == 0
+}
+
+test "a fielder looks up at once when their runner can't be beaten" {
+  expect next_quarry(two_off_base(10, batter_lead: 1)) == 3
+}
+
+test "the relay looks at everyone on taking the ball, and no other receiver does" {
+  is_relay = each(true, false)
+  var play = two_off_base(5)
+  play.ball = :held(Grip { by: :second, since: 196, plan: :look, until: 201, is_relay })
+  expect next_quarry(play) == if is_relay { 3 } else { 0 }
+}
+
 // Watches a play as an umpire would, and checks each call against what was on the field.
 fn umpire(seed: Int) {
   (start, cues) = scramble(seed)
