@@ -54,3 +54,20 @@ pub fn scramble(seed: Int) -> (Play, List<Cue>) {
   bases = Bases.new(rng.below(3), rng.between(110, 150), on_base)
   (Play.new(Hit.random(edit rng), bases, fielders.random_arms(edit rng)), cues)
 }
+
+// A scrambled play as it stood at the end of each tick, so that a tick is an index.
+pub fn film(seed: Int) -> List<Play> {
+  (start, cues) = scramble(seed)
+  var play = copy start, frames: List<Play> = [start]
+  while not play.is_over() {
+    for cue in cues {
+      if cue.tick == play.tick { play.give_order(cue.who, cue.order) }
+    }
+
+    play.step()
+    frames.push(play)
+    expect play.tick < 2000
+  }
+
+  frames
+}

@@ -1,6 +1,6 @@
 import ./bases { Outs }
 import ./helpers {
-  at, deep_fly, fates, finish, grounder_to_short, scramble, set_up, single_to_left,
+  at, deep_fly, fates, film, finish, grounder_to_short, scramble, set_up, single_to_left,
 }
 
 fn outs(play: Play) -> List<Out> {
@@ -233,4 +233,81 @@ test "a force that the fielders expect to win is won" {
       expect play.bases.fate(race.who) == :out
     }
   }
+}
+
+// Whether the runner was stopped short by a teammate, which fielders don't allow for.
+fn was_jostled(frames: [Play], who: Origin) -> Bool {
+  frames[1..].any(frame => {
+    (before, after) =
+      (frames[frame.tick - frames[0].tick - 1].bases.runner(who), frame.bases.runner(who))
+    not after.is_on_base() and (after.velocity - before.velocity).abs() > 8
+  })
+}
+
+test "a throw is caught when and where it was timed to be, and ahead of its runner" {
+  frames = film(each(0..600))
+  for happening in frames[frames.size - 1].log {
+    :threw(by, throw, base, race) = happening.event else continue
+    arrival = happening.tick + throw.wind_up + throw.flight
+    if arrival >= frames.size { continue }
+
+    (thrown, caught) = (frames[happening.tick], frames[arrival])
+    arm = thrown.defense.arm(by)
+    feet = thrown.defense.point(by).distance_to(throw.to)
+    expect throw.wind_up >= 6 and F64(throw.flight) >= feet / arm.speed
+    expect frames[arrival - 1].ball is :thrown(_)
+    expect caught.ball is :held(grip) and grip.by == throw.receiver and grip.since == arrival
+    expect caught.defense.point(throw.receiver).distance_to(throw.to) <= 4.0
+    if throw.is_relay { continue }
+
+    expect throw.to == base_point(base)
+    timed = race else continue
+    time_to_tag = if thrown.bases.base_owed(timed.who) is none { 3 } else { 0 }
+    expect timed.ball_time == arrival - happening.tick + time_to_tag
+
+    during = frames[happening.tick..min(happening.tick + timed.ball_time + 1, frames.size)]
+    expect during.all(frame => frame.bases.runner(timed.who).spot != base * 9000)
+      or was_jostled(during, timed.who)
+  }
+}
+
+// Nobody is off base or has been told to go, and the ball is held within 100 feet of the mound.
+fn is_quiet(play: Play) -> Bool {
+  play.ball is :held(grip)
+    and play.defense.point(grip.by).distance_to(Point { x: 0.0, y: 60.5 }) <= 100.0
+    and play.bases.is_settled()
+}
+
+test "a play ends at the third out, with nobody left running, or after a quiet 0.75 seconds" {
+  frames = film(each(0..600))
+  for tick, frame in frames {
+    is_anyone_running = frame.bases.entries.any(entry => entry.status is :running)
+    has_been_quiet = tick >= 15 and frames[tick - 14..tick + 1].all(each => is_quiet(each))
+    expect frame.is_over() == (frame.bases.outs == 3 or not is_anyone_running or has_been_quiet)
+  }
+}
+
+test "an order or a tick after the end of a play changes nothing" {
+  ended = finish(set_up(single_to_left, 0, [2]), [])
+  var play = copy ended
+  play.give_order(2, :send)
+  play.step()
+  expect play.is_over() and play.bases == ended.bases and play.tick == ended.tick
+}
+
+test "with no play on anyone, an infielder runs at a runner who is standing just off a base" {
+  var play = set_up(grounder_to_short, 0, [3])
+  play.bases.land_ball()
+  for tick in 1..=100 {
+    if tick == 90 { play.bases.give_order(3, :send) }
+    if tick == 95 { play.bases.give_order(3, :hold) }
+    play.bases.step()
+    play.defense.step(tick)
+  }
+
+  play.tick = 100
+  play.ball = :held(Grip { by: :first, since: 90, plan: :look, until: 101, is_relay: false })
+  play.step()
+  expect play.log.map(each => each.event) == [:chased(:first, 3)]
+  expect fates(finish(play, [])) == [:safe(1), none, none, :out]
 }
