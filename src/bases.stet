@@ -37,6 +37,11 @@ pub type Bases {
   claim if @outs == 3 {
     any who in 0..4 { @entries[who].status is :out }
   }
+  claim if @ended_by_force { @outs == 3 }
+  // Only a catch makes a runner owe a tag-up.
+  claim every who in 0..4 {
+    if @entries[who].must_tag_up { @flight is :caught }
+  }
   // A runner is home only at the plate, once the ball has come down, and with no tag-up owed.
   claim every who in 0..4 {
     if @entries[who].status is :home {
@@ -58,10 +63,36 @@ pub type Bases {
       }
     }
   }
+  // Every out that's counted is a runner who was put out, so there's never a fourth.
+  claim every method {
+    @outs - runners_out(@entries) == old @outs - runners_out(old @entries)
+  }
+  // A base is never given up, unless it was reached under a fly or before tagging up.
+  claim every method {
+    every who in 0..4 {
+      if old @flight != :in_air and not (old @entries)[who].must_tag_up {
+        @entries[who].runner.spot / leg >= (old @entries)[who].runner.spot / leg
+      }
+    }
+  }
   // Nothing changes the score after the third out.
   claim every method {
     if old @outs == 3 { @outs == 3 and @runs() == (old self).runs() }
   }
+
+spec fn runners_out(entries: [Entry; 4]) -> Int { entries.count(entry => entry.status is :out) }
+
+// The same runner in the same state, who may have been told to make for another base.
+spec fn is_only_redirected(before: Entry, after: Entry) -> Bool {
+  after == Entry { ..before, runner: Runner { ..before.runner, goal: after.runner.goal } }
+}
+
+// A runner's velocity is the stride that they last took, unless that ended on a base.
+spec fn is_velocity_earned(before: Runner, after: Runner) -> Bool {
+  (after.spot == before.spot and after.velocity == before.velocity)
+    or after.velocity == after.spot - before.spot
+    or (after.velocity == 0 and after.spot % leg == 0)
+}
 
 // What can become of a runner in one move: nobody appears, vanishes or comes back, nobody's legs
 // change, nobody reverses at once, and only touching the original base pays off a tag-up.
@@ -69,6 +100,7 @@ spec fn may_follow(before: Entry, after: Entry, origin: Int) -> Bool {
   (before.status is :absent) == (after.status is :absent)
     and (before.status is :running or after.status == before.status)
     and after.runner.top_speed == before.runner.top_speed
+    and is_velocity_earned(before.runner, after.runner)
     and min(before.runner.velocity - acceleration, 0) <= after.runner.spot - before.runner.spot
     and after.runner.spot - before.runner.spot <= max(before.runner.velocity + acceleration, 0)
     and (not before.must_tag_up or after.must_tag_up or after.runner.spot == origin * leg)
@@ -143,6 +175,11 @@ pub fn Bases.base_to_return_to(self, who: Origin) -> Base {
 }
 
 pub fn Bases.give_order(edit self, who: Origin, order: Order) {
+  // An order changes where one runner is going, and doesn't stop or turn anyone by itself.
+  claim identical(self, Bases { ..old self, entries: @entries })
+  claim is_only_redirected((old @entries)[who], @entries[who])
+  claim every other in 0..4 { other == who or @entries[other] == (old @entries)[other] }
+
   if not @is_running(who) { return }
   behind = @base_to_return_to(who)
   edit runner = @entries[who].runner
@@ -156,6 +193,14 @@ pub fn Bases.give_order(edit self, who: Origin, order: Order) {
 // Runners who are forced set off by themselves, though they can still be told otherwise.
 pub fn Bases.land_ball(edit self) {
   require @flight is :in_air
+  claim @flight is :down
+  claim every who in 0..4 {
+    if must_advance(old @entries, who) {
+      is_only_redirected((old @entries)[who], @entries[who]) and (@runner(who).goal else 0) > who
+    } else {
+      @entries[who] == (old @entries)[who]
+    }
+  }
 
   @flight = :down
   for who in 0..4 {
@@ -168,8 +213,13 @@ pub fn Bases.land_ball(edit self) {
 // The batter is out, and runners who have left their bases start back to tag up.
 pub fn Bases.catch_ball(edit self) {
   require @flight is :in_air and @outs < 3 and @is_running(0)
+  claim @flight is :caught and @entries[0].status is :out and @runs() == 0
   claim every who in 1..4 {
-    if @is_running(who) and @runner(who).spot != who * leg { @entries[who].must_tag_up }
+    if (old self).is_running(who) and (old self).runner(who).spot != who * leg {
+      @is_running(who) and @entries[who].must_tag_up and @runner(who).goal == who
+    } else {
+      @entries[who] == (old @entries)[who]
+    }
   }
 
   @flight = :caught
@@ -186,6 +236,18 @@ pub fn Bases.catch_ball(edit self) {
 
 // Moves every runner for one tick. Nobody moves after the third out.
 pub fn Bases.step(edit self) {
+  claim @outs == old @outs and @flight == old @flight
+  claim every who in 0..4 {
+    (@entries[who].status is :out) == ((old @entries)[who].status is :out)
+  }
+
+  // Nobody who has earned a run is left waiting for it.
+  claim every who in 0..4 {
+    if @outs < 3 and @is_running(who) and @runner(who).spot == 4 * leg {
+      @flight is :in_air or @entries[who].must_tag_up
+    }
+  }
+
   if @outs == 3 { return }
   @move(3)
   @move(2)
