@@ -1,4 +1,5 @@
-import ./helpers { at, deep_fly, finish, grounder_to_short, scramble, set_up, single_to_left }
+import ./field
+import ./helpers { at, deep_fly, film, finish, grounder_to_short, scramble, set_up, single_to_left }
 
 fn names() -> Names { ["Abe", "Bo", "Cy", "Dot"] }
 
@@ -70,4 +71,94 @@ test "every line fits under the park on the narrowest screen" {
   (start, cues) = scramble(each(0..500))
   longest_names: Names = ["Tanaka", "Okafor", "Haddad", "Tanaka"]
   for line in story(finish(start, cues), longest_names) { expect line.text.char_count() <= 78 }
+}
+
+fn call(out: Out) -> Text { sentence(:put_out(:catcher, 1, out), names()) }
+
+test call {
+  :forced(1)      => "Bo is put out at first by the catcher."
+  :forced(2)      => "Bo is forced out at second by the catcher."
+  :forced(3)      => "Bo is forced out at third by the catcher."
+  :forced(4)      => "Bo is forced out at home by the catcher."
+  :doubled_off(1) => "Bo left early, and is doubled off first by the catcher."
+  :doubled_off(3) => "Bo left early, and is doubled off third by the catcher."
+  :tagged(4500)   => "Bo is tagged out between home and first by the catcher."
+  :tagged(10_125) => "Bo is tagged out at first by the catcher."
+  :tagged(10_126) => "Bo is tagged out between first and second by the catcher."
+  :tagged(16_874) => "Bo is tagged out between first and second by the catcher."
+  :tagged(16_875) => "Bo is tagged out at second by the catcher."
+  :tagged(22_500) => "Bo is tagged out between second and third by the catcher."
+  :tagged(31_500) => "Bo is tagged out between third and home by the catcher."
+  :tagged(35_900) => "Bo is tagged out at home by the catcher."
+}
+
+test "a fielder who runs the ball to a base is said to race the runner there" {
+  race = Race { who: 3, base: 4, ball_time: 5, runner_time: 30 }
+  expect sentence(:carried(:catcher, race), names())
+    == "the catcher races Dot home (ball 0.25s, runner 1.50s)."
+}
+
+const base_words = ["home", "first", "second", "third", "home"]
+
+// Whether a line about an out names the place where it was made, going only by its words and by
+// where the ball and the runner were at that time.
+fn is_placed_right(text: Str, frame: Play, who: Origin) -> Bool {
+  spot = frame.bases.runner(who).spot
+  [0, 1, 2, 3, 4].any(base => {
+    word = base_words[base]
+    if text.contains("tagged out at {word} ") {
+      return (spot - base * 9000).abs() <= 1125 or (word == "home" and spot >= 34_875)
+    }
+
+    if base < 4 and text.contains("between {word} and {base_words[base + 1]} ") {
+      return base * 9000 < spot < (base + 1) * 9000
+    }
+
+    (text.contains(" out at {word} ") or text.contains("doubled off {word} "))
+      and frame.ball_point().distance_to(field.base_point(base)) <= 4.0
+  })
+}
+
+test "each out, run and turn is told at the time and the place where it happened" {
+  frames = film(each(0..500))
+  lines = story(frames[frames.size - 1], names())
+  for who, name in names() {
+    var heading = 0
+    for frame in frames[1..] {
+      (before, after) = (frames[frame.tick - 1].bases.entries[who], frame.bases.entries[who])
+      told_now = lines.filter(line => line.tick == frame.tick).map(line => line.text)
+      if before.status is :running
+          and after.status is :out
+          and frame.bases.flight == frames[frame.tick - 1].bases.flight {
+        expect told_now.any(text => text.starts_with(name) and is_placed_right(text, frame, who))
+      }
+
+      expect told_now.any(text => text.starts_with("{name} crosses the plate"))
+        == (before.status is :running and after.status is :home)
+
+      stride = after.runner.spot - before.runner.spot
+      is_between_bases = after.runner.spot % 9000 != 0
+      turns = told_now.filter(text => text.starts_with("{name} turns around"))
+      if is_between_bases and stride * heading < 0 {
+        toward = base_words[after.runner.spot / 9000 + Int(stride > 0)]
+        expect turns == ["{name} turns around and makes for {toward}."]
+      } else {
+        expect turns.is_empty()
+      }
+
+      if not is_between_bases { heading = 0 } else if stride != 0 { heading = stride.sign() }
+    }
+  }
+}
+
+// Who gets the credit for Dot's run at tick 200, after the fielders chased these runners.
+fn credited(chases: [(Size, Origin)]) -> Origin? {
+  earlier = chases.map(((tick, who)) => Happening { tick, event: :chased(:first, who) })
+  decoy(earlier, Happening { tick: 200, event: :scored(3) })
+}
+
+test "a decoy is the last teammate that the fielders went after while the run was on its way" {
+  expect credited([]) is none and credited([(119, 0)]) is none
+  expect credited([(120, 0)]) == 0 and credited([(130, 0), (150, 1)]) == 1
+  expect credited([(130, 3), (150, 1)]) is none
 }

@@ -1,5 +1,5 @@
 // One play, from the crack of the bat until the ball is dead.
-import ./bases { Bases, Order, Origin }
+import ./bases { Bases, Order, Origin, Status }
 import ./choice { Race, base_to_guard, best_race, race_with, tag_time }
 import ./field { Point, base_point, path_point }
 import ./fielders { Arm, Defense, Pickup, Position, Throw, reach, transfer_time }
@@ -60,6 +60,10 @@ pub type Play {
 }
 
 pub fn Play.new(hit: Hit, bases: Bases, arms: [Arm; 9]) -> Play {
+  claim if bases.entries.all(entry => entry.status is :running | :absent) {
+    is_log_true(result.log, result.bases)
+  }
+
   var defense = Defense.new(arms)
   pickup = defense.react_to(hit)
   Play { hit, bases, defense, ball: :batted(pickup) }
@@ -86,8 +90,35 @@ pub fn Play.ball_point(self) -> Point {
   }
 }
 
+// The runner whose play this event ends, and how.
+spec fn is_ending(event: Event, who: Origin, status: Status) -> Bool {
+  match event {
+    :caught(_) => who == 0 and status is :out
+    :put_out(_, runner, _) => who == runner and status is :out
+    :scored(runner) => who == runner and status is :home
+    else => false
+  }
+}
+
+spec fn endings(log: [Happening], who: Origin, status: Status) -> Int {
+  opaque
+  log.count(each => is_ending(each.event, who, status))
+}
+
+// The log has one entry for a runner who is out or home, which says so, and none for anyone else.
+spec fn is_logged(log: [Happening], who: Origin, status: Status) -> Bool {
+  endings(log, who, :out) == Int(status is :out)
+    and endings(log, who, :home) == Int(status is :home)
+}
+
+spec fn is_log_true(log: [Happening], bases: Bases) -> Bool {
+  every who in 0..4 { is_logged(log, who, bases.entries[who].status) }
+}
+
 // The runners move before the ball does, so a tie goes to the runner.
 pub fn Play.step(edit self) {
+  claim if is_log_true(old @log, old @bases) { is_log_true(@log, @bases) }
+
   if @is_over() { return }
   @tick += 1
   @move_runners()
@@ -99,12 +130,35 @@ pub fn Play.step(edit self) {
   @quiet_ticks = if is_ball_in and @bases.is_settled() { @quiet_ticks + 1 } else { 0 }
 }
 
-fn Play.record(edit self, event: Event) { @log.push(Happening { tick: @tick, event }) }
+fn Play.record(edit self, event: Event) {
+  claim every who in 0..4 {
+    every status: Status {
+      endings(@log, who, status)
+        == endings(old @log, who, status) + Int(is_ending(event, who, status))
+    }
+  }
+
+  @log.push(Happening { tick: @tick, event })
+}
 
 fn Play.move_runners(edit self) {
+  claim if is_log_true(old @log, old @bases) { is_log_true(@log, @bases) }
+
   before = @bases
   @bases.step()
   for who in reverse 0..4 {
+    invariant every other in 0..4 {
+      if is_log_true(old @log, before) and other >= who {
+        is_logged(@log, other, @bases.entries[other].status)
+      }
+    }
+
+    invariant every other in 0..4 {
+      if is_log_true(old @log, before) and other < who {
+        is_logged(@log, other, before.entries[other].status)
+      }
+    }
+
     if before.is_running(who) and not @bases.is_running(who) { @record(:scored(who)) }
 
     direction = @bases.runner(who).velocity.sign()
@@ -118,6 +172,8 @@ fn Play.move_runners(edit self) {
 }
 
 fn Play.move_ball(edit self) {
+  claim if is_log_true(old @log, old @bases) { is_log_true(@log, @bases) }
+
   match @ball {
     :batted(pickup) => {
       if @tick == @hit.hang and not pickup.is_catch { @bases.land_ball() }
@@ -145,6 +201,8 @@ fn Play.take_ball(edit self, by: Position, gather_time: Size, is_relay: Bool = f
 }
 
 fn Play.use_ball(edit self, grip: Grip) {
+  claim if is_log_true(old @log, old @bases) { is_log_true(@log, @bases) }
+
   if grip.plan is :wind_up(throw) {
     if @tick == grip.until {
       @ball = :thrown(Toss { throw, from: @defense.point(grip.by), released: @tick })
@@ -160,6 +218,8 @@ fn Play.use_ball(edit self, grip: Grip) {
 
 // Lead runners come first, while the force on them still holds. Returns whether there was a tag.
 fn Play.make_outs(edit self, grip: Grip) -> Bool {
+  claim if is_log_true(old @log, old @bases) { is_log_true(@log, @bases) }
+
   // Only a runner who was exposed is put out.
   claim every who in 0..4 {
     if (old @bases).is_running(who) and not @bases.is_running(who) {
@@ -216,6 +276,11 @@ fn Play.out_in_reach(self, grip: Grip, who: Origin) -> Out? {
 }
 
 fn Play.decide(edit self, grip: Grip) {
+  claim @bases == old @bases
+  claim every who in 0..4 {
+    every status: Status { endings(@log, who, status) == endings(old @log, who, status) }
+  }
+
   races = [0, 1, 2, 3].filter_map(who => race_with(@bases, @defense, grip.by, who))
   is_glancing = (grip.is_relay and grip.plan is :look) or (@tick - grip.since) % glance_period == 0
   in_view = races.filter(race => is_glancing or @quarry == race.who)
