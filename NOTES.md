@@ -21,7 +21,8 @@
 - Forced runners set off by themselves when the ball lands, and runners who left early start back at
   a catch. Either can then be told otherwise.
 - An order to everyone leaves out the batter on the way to first, and a forced runner on the way to
-  the next base once the ball is down.
+  the next base once the ball is down. If they've been sent farther, it can add or drop the extra
+  bases, but it never stops or turns them.
 - A runner never gives up a base, unless it was reached while the ball was in the air or before
   tagging up. One who reaches the plate under a fly waits there until it lands.
 - A runner pulls up behind a teammate, and can't join one on a base. Fielders' timings assume that

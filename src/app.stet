@@ -1,5 +1,5 @@
 // The state of the interface, and what the player can do to it.
-import ./bases { Order, Origin }
+import ./bases { Bases, Order, Origin }
 import ./game { Game }
 import ./play { Play }
 
@@ -72,14 +72,33 @@ pub fn App.give_order(edit self, who: Origin, order: Order) {
   if @phase is :live | :paused and not @is_reading_guide { @play.give_order(who, order) }
 }
 
-// Leaves out those who are already making for a base that they have to reach, so that calling
+// Those who are already making for a base that they have to reach keep going, so that calling
 // everyone back on a fly ball doesn't stop the batter.
 pub fn App.give_order_to_all(edit self, order: Order) {
+  spec before = (old @play).bases
+  claim every who in 0..4 {
+    if before.is_forced(who)
+        and (who == 0 or before.flight is :down)
+        and (before.runner(who).goal else 0) > who {
+      (@play.bases.runner(who).goal else 0) > who
+    }
+  }
+
   for who in 0..4 {
     bases = @play.bases
     has_to_run = bases.is_forced(who) and (who == 0 or bases.flight is :down)
-    if not (has_to_run and bases.runner(who).goal == who + 1) { @give_order(who, order) }
+    keeps_going = has_to_run and is_bound_for_next_base(bases, who)
+    if keeps_going and bases.runner(who).goal == who + 1 { continue }
+    @give_order(who, order)
+
+    // One who had been sent farther gives up only the extra bases.
+    if keeps_going and not is_bound_for_next_base(@play.bases, who) { @give_order(who, :send) }
   }
+}
+
+// Whether the runner has been told to go at least one base beyond where they began.
+fn is_bound_for_next_base(bases: Bases, who: Origin) -> Bool {
+  bases.runner(who).goal is some(goal) and goal > who
 }
 
 // Runs go up on the board when the play is over, since until then a force could cancel them.
