@@ -1,4 +1,4 @@
-import ./helpers { deep_fly, grounder_to_short, set_up }
+import ./helpers { deep_fly, grounder_to_short, set_up, single_to_left }
 
 fn Play.run(edit self, ticks: Int) {
   for _ in 0..ticks { @step() }
@@ -29,4 +29,25 @@ test "a card follows a runner's orders, and warns of a tag-up" {
   expect said(play, 2) == "Holding"
   play.run(60)
   expect said(play, 2) == "MUST RETURN to second"
+}
+
+test "a card says that a run is waiting, has scored, or has been canceled" {
+  var play = set_up(deep_fly, 0, [3])
+  play.give_order(3, :send)
+  play.run(85)
+  expect said(play, 3) == "Waiting at the plate"
+
+  play = set_up(single_to_left, 2, [2, 3])
+  play.give_order(3, :send)
+  play.run(40)
+  play.give_order(0, :hold)
+  play.run(45)
+  expect said(play, 3) == "HOME"
+  play.run(200)
+  expect said(play, 3) == "Home, but no run" and said(play, 2) == "Left on base"
+}
+
+test "the fastest players are marked fast, and the slowest slow" {
+  expect Player.all.filter(player => legs(player) == " (fast)") == [:ruiz, :diaz, :walsh]
+  expect Player.all.filter(player => legs(player) == " (slow)") == [:boone, :haddad]
 }

@@ -2,6 +2,7 @@
 import sockets { FakeSignals }
 import system { FakeEnv, FakeLog, FakeStdin, FakeStdout }
 import unix { FakeTerminal }
+import extra/tui
 
 with Env = FakeEnv.new(),
   Log = FakeLog.new(),
@@ -35,4 +36,18 @@ test "the terminal is put back after SIGTERM" {
 test "it says so if there's no terminal" {
   Terminal.attached = false
   expect main() == 1 and Log.lines.any(line => line.contains("can't use the terminal"))
+}
+
+test "--seed chooses the game" {
+  run_as_written()
+  seed = each(1..6)
+  Env.arguments = ["--seed", "{seed}"]
+  Stdin.after(1s, "  ")
+  Stdin.after(1200ms, "\x1b")
+  _ = main()
+
+  var screen = tui.Pane.new(80, 24, 0)
+  (shown, _) = Stdout.out.cut_bytes("\x1b[?1049l")  // This leaves the game's screen.
+  _ = screen.push(shown)
+  expect screen.frame(0).text().contains("Tanaka hits {App.new(seed).play.hit.description()}.")
 }

@@ -204,3 +204,75 @@ test "mashing keys gets through a game, and nothing on the screen is cut short" 
     }
   }
 }
+
+// Plays a game out without giving an order.
+fn stood_still(seed: Int) -> App {
+  var app = App.new(seed)
+  while app.phase is not :final {
+    if app.is_moving() { app.tick() } else { app.proceed() }
+  }
+
+  app
+}
+
+test "the last screen says who won, going by the score" {
+  games = List.filled_by(100, seed => stood_still(seed))
+  for margin in [-1, 0, 1] {
+    app = games.first_where(app => (app.game.runs - 7).sign() == margin) else panic("no such game")
+    runs = app.game.runs
+    var rig = Rig { app, session: ui.Session.new((80, 24)) }
+    screen = rig.press("")
+    expect screen.contains("Visitors 7  You {runs} ")
+    expect screen.contains("You win, {runs} to 7!") == (margin > 0)
+    expect screen.contains("It ends in a tie, 7 all.") == (margin == 0)
+    expect screen.contains("The visitors win, 7 to {runs}.") == (margin < 0)
+    expect screen.contains("You win") == (margin > 0)
+  }
+}
+
+test "the scoreboard agrees with the accounts so far, and shows a run only once it's certain" {
+  var rig = Rig.new(each(0..4)), runs = 0, inning = 7, outs = 0
+  while rig.app.phase is :ready {
+    expect rig.press("").contains(board(runs, inning, outs))
+    _ = rig.press(" tt")
+    while rig.app.phase is :live {
+      expect rig.app.runs() == runs
+      rig.app.tick()
+    }
+
+    at_the_end = rig.press("")
+    told = rig.press(" ").replace("│", " ").words().list().join(" ")
+    runs += told.count(" is home.")
+    outs = if told.contains("side retired.") {
+      3
+    } else {
+      ["nobody out.", "one out.", "two out."].find_where(phrase => told.contains(phrase))
+        else panic("no outs are given")
+    }
+
+    expect at_the_end.contains(board(runs, inning, outs))
+    expect rig.press("").contains(board(runs, inning, outs))
+
+    _ = rig.press(" ")
+    if outs == 3 { (inning, outs) = (inning + 1, 0) }
+  }
+
+  expect runs > 7 or inning == 10
+}
+
+fn board(runs: Int, inning: Int, outs: Int) -> Text {
+  "Visitors 7  You {runs}   Bottom of the {inning}th   Outs {["○○○", "●○○", "●●○", "●●●"][outs]}"
+}
+
+test "each card has its runner's key, name and legs, lead runner first" {
+  var rig = swung()
+  (_, from_lead) = rig.press("").cut_text(" E  Ruiz (fast)")
+  (_, from_trailing) = (from_lead else "").cut_text(" W  Okafor\n")
+  expect (from_trailing else "").contains(" Q  Tanaka\n")
+}
+
+test "playing again deals a new game, at the same pace" {
+  var rig = Rig { app: stood_still(1), session: ui.Session.new((80, 24)) }
+  expect rig.press("+ ").contains("full speed") and rig.app.phase is :ready
+  expect rig.app.play.hit != App.new(1).play.hit
+}
