@@ -162,3 +162,23 @@ test "a decoy is the last teammate that the fielders went after while the run wa
   expect credited([(120, 0)]) == 0 and credited([(130, 0), (150, 1)]) == 1
   expect credited([(130, 3), (150, 1)]) is none
 }
+
+test "the summary gives each runner's base, and the runs and outs" {
+  (start, cues) = scramble(each(0..500))
+  play = finish(start, cues)
+  text = summary(play, names())
+  for who, name in names() {
+    if play.bases.outs < 3 and play.bases.is_running(who) {
+      expect text.contains("{name} is safe at {base_words[play.bases.runner(who).spot / 9000]}.")
+    }
+  }
+
+  runs = ["No runs", "1 run", "2 runs", "3 runs", "4 runs"][text.count(" is home.")]
+  outs =
+    ["nobody out", "one out", "two out", "side retired"][start.bases.outs + text.count(" is out.")]
+  expect text.ends_with(" {runs}, {outs}.")
+}
+
+test "a chase names the runner who is chased" {
+  expect sentence(:chased(:third, 2), names()) == "the third baseman runs at Cy."
+}

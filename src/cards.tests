@@ -29,6 +29,8 @@ test "a card follows a runner's orders, and warns of a tag-up" {
   expect said(play, 2) == "Holding"
   play.run(60)
   expect said(play, 2) == "MUST RETURN to second"
+  play.run(5)
+  expect track(play.bases.runner(2)).contains("◄")
 }
 
 test "a card says that a run is waiting, has scored, or has been canceled" {
@@ -50,4 +52,11 @@ test "a card says that a run is waiting, has scored, or has been canceled" {
 test "the fastest players are marked fast, and the slowest slow" {
   expect Player.all.filter(player => legs(player) == " (fast)") == [:ruiz, :diaz, :walsh]
   expect Player.all.filter(player => legs(player) == " (slow)") == [:boone, :haddad]
+}
+
+test "a forced runner who is sent farther shows how far" {
+  var play = set_up(grounder_to_short, 0, [1])
+  play.run(10)
+  play.give_order(1, :send)
+  expect said(play, 1) == "Going to third"
 }

@@ -19,3 +19,18 @@ test "every hit stays fair and inside the wall" (seed: Int, tick: u8) {
   expect hit.point_at(tick).angle().abs() < 45.0
   expect feet_from_home(hit, tick) <= wall_distance(hit.angle) + 0.001
 }
+
+fn called(kind: Kind, angle: Int) -> Text { Hit { ..liner, kind, angle: F64(angle) }.description() }
+
+test called {
+  :grounder, -40 => "a ground ball down the third base line"
+  :grounder, -20 => "a ground ball to the left side"
+  :grounder, 0   => "a ground ball up the middle"
+  :grounder, 20  => "a ground ball to the right side"
+  :grounder, 40  => "a ground ball down the first base line"
+  :liner, -30    => "a line drive to left field"
+  :blooper, -15  => "a blooper to left center"
+  :fly, 0        => "a fly ball to center field"
+  :drive, 15     => "a deep drive to right center"
+  :fly, 30       => "a fly ball to right field"
+}

@@ -276,3 +276,21 @@ test "playing again deals a new game, at the same pace" {
   expect rig.press("+ ").contains("full speed") and rig.app.phase is :ready
   expect rig.app.play.hit != App.new(1).play.hit
 }
+
+test "the latest of the story is under the park, and the account has all of it, with its times" {
+  var rig = Rig.new(each(0..4))
+  _ = rig.press(" t")
+  while rig.app.phase is :live { rig.app.tick() }
+  lines = account.story(rig.app.play, rig.app.game.names())
+
+  // The end of the play stays in view for a moment.
+  rig.wait(10)
+  expect rig.press("").lines()[21..23].map(row => row.trim())
+    == lines.last_items(2).map(line => line.text[..])
+
+  screen = rig.press(" ")
+  for line in lines {
+    time = "{line.tick / 20}.{(line.tick % 20 * 5).zero_pad(2)}s"
+    expect screen.contains(" {time} {line.text.first_bytes(50)}")
+  }
+}
