@@ -141,3 +141,41 @@ test "a play isn't settled while a runner is off base or about to go" {
   bases.give_order(2, :send)
   expect not bases.is_settled()
 }
+
+test "a teammate just short of a base doesn't keep a runner from getting back to it" {
+  var bases = Bases.new(0, 125, [125, none, none])
+  bases.give_order(1, :send)
+  bases.run(20)
+  bases.give_order(1, :hold)
+  bases.run(48)
+  bases.give_order(0, :hold)
+  bases.run(30)
+  bases.give_order(1, :turn_back)
+  bases.run(100)
+  expect leg - elbow_room < bases.runner(0).spot < leg and bases.runner(1).spot == leg
+}
+
+test "under a fly, a runner can give a base back but the batter keeps first" {
+  var bases = Bases.new(0, 125, [none, 125, none])
+  bases.give_order(2, :send)
+  bases.run(90)
+  for who in [0, 2] { bases.give_order(who, :turn_back) }
+  bases.run(100)
+  expect bases.runner(0).spot == leg and bases.runner(2).spot == 2 * leg
+}
+
+test "the third out leaves a runner on the last base touched, unless a tag-up is owed" {
+  is_caught = each(true, false)
+  var bases = Bases.new(2, 110, [140, none, none])
+  bases.give_order(1, :send)
+  bases.give_order(1, :send)
+  bases.run(80)
+  if is_caught {
+    bases.catch_ball()
+  } else {
+    bases.land_ball()
+    expect bases.put_out(0)
+  }
+
+  expect bases.fate(1) == :safe(if is_caught { 1 } else { 2 })
+}

@@ -73,3 +73,15 @@ test "the ball is returned one base ahead of the lead runner who can be stopped"
   )
   expect base_to_guard(Bases.new(0, 125, on_base)) == base
 }
+
+test "a fielder cuts a runner off only from the path ahead" {
+  defense = Defense.new([:average; 9])
+  runner = Runner { top_speed: 125, spot: 20_000, velocity: 125, goal: 3 }
+  expect not is_in_the_way(defense, :third, runner, 3)
+
+  var moved = copy defense
+  moved.leave_post(:third, path_point(24_000))
+  for tick in 1..100 { moved.step(tick) }
+  expect is_in_the_way(moved, :third, runner, 3)
+  expect not is_in_the_way(moved, :third, Runner { ..runner, spot: 24_500 }, 3)
+}

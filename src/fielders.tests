@@ -101,3 +101,23 @@ test "every team has three arms of each strength, and they differ from game to g
 
   expect teams.count(arms => arms == teams[0]) == 1
 }
+
+test "a relay who has handled the ball, or gone to cover a base, isn't thrown to again" {
+  var defense = lined_up(:weak, :strong)
+  if each(true, false) {
+    defense.pull_up(:shortstop)
+  } else {
+    defense.leave_post(:second, mound)
+    expect defense.covers[1] == :shortstop
+  }
+
+  expect defense.delivery(:center, 4).throw is some(Throw { receiver: :catcher, .. })
+}
+
+test "a fielder who pulls up on the way to cover a base still gets there" {
+  var defense = Defense.new([:average; 9])
+  _ = defense.react_to(deep_drive)
+  defense.pull_up(:first)
+  for tick in 1..60 { defense.step(tick) }
+  expect defense.point(:first).distance_to(base_point(1)) < 0.01
+}

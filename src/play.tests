@@ -256,6 +256,7 @@ test "a throw is caught when and where it was timed to be, and ahead of its runn
     feet = thrown.defense.point(by).distance_to(throw.to)
     expect throw.wind_up >= 6 and F64(throw.flight) >= feet / arm.speed
     expect frames[arrival - 1].ball is :thrown(_)
+    expect frames[arrival - 1].ball_point().distance_to(throw.to) <= 2.0 * arm.speed
     expect caught.ball is :held(grip) and grip.by == throw.receiver and grip.since == arrival
     expect caught.defense.point(throw.receiver).distance_to(throw.to) <= 4.0
     if throw.is_relay { continue }
@@ -295,19 +296,52 @@ test "an order or a tick after the end of a play changes nothing" {
   expect play.is_over() and play.bases == ended.bases and play.tick == ended.tick
 }
 
-test "with no play on anyone, an infielder runs at a runner who is standing just off a base" {
-  var play = set_up(grounder_to_short, 0, [3])
+// The batter is safe at first, where the first baseman has the ball. These runners have stopped a
+// step off their bases.
+fn straying(runners: [Int]) -> Play {
+  var play = set_up(grounder_to_short, 0, [2, 3])
   play.bases.land_ball()
   for tick in 1..=100 {
-    if tick == 90 { play.bases.give_order(3, :send) }
-    if tick == 95 { play.bases.give_order(3, :hold) }
+    for who in runners {
+      if tick == 90 { play.bases.give_order(who, :send) }
+      if tick == 95 { play.bases.give_order(who, :hold) }
+    }
+
     play.bases.step()
     play.defense.step(tick)
   }
 
   play.tick = 100
   play.ball = :held(Grip { by: :first, since: 90, plan: :look, until: 101, is_relay: false })
+  play
+}
+
+test "with no play on anyone, an infielder runs at the lead runner who is standing off a base" {
+  var play = straying([2, 3])
   play.step()
   expect play.log.map(each => each.event) == [:chased(:first, 3)]
-  expect fates(finish(play, [])) == [:safe(1), none, none, :out]
+  expect fates(finish(play, [])) == [:safe(1), none, :out, :out]
+}
+
+test "nobody is the quarry once everyone is safe" {
+  expect next_quarry(Play { ..straying([]), quarry: 3 }) is none
+}
+
+test "a fielder who is a few steps from a force runs to the base, and not at the runner" {
+  grounder = Hit { ..grounder_to_short, angle: 40.0, roll: 4.2 }
+  play = finish(set_up(grounder, 0, []), [])
+  expect play.log.map(each => each.event) is [
+    :fielded(:first),
+    :carried(:first, Race { who: 0, base: 1, .. }),
+    :put_out(:first, 0, :forced(1)),
+  ]
+}
+
+test "a fielder only runs at a runner who has to be tagged" {
+  frames = film(each(0..600))
+  for happening in frames[frames.size - 1].log {
+    :chased(_, who) = happening.event else continue
+    bases = frames[happening.tick].bases
+    expect bases.base_owed(who) is none or bases.runner(who).velocity == 0
+  }
 }
