@@ -162,6 +162,8 @@ pub fn Bases.is_forced(self, who: Origin) -> Bool {
 
 // Whether the runner is standing on a base that's theirs.
 pub fn Bases.is_safe(self, who: Origin) -> Bool {
+  claim result == (@entries[who].status is :running and is_on_own_base(@entries, who))
+
   @is_running(who)
     and @runner(who).is_on_base()
     and not @is_forced(who)
@@ -294,6 +296,14 @@ fn Bases.room(self, who: Origin) -> (Spot, Spot) {
 
 // The base where the ball alone would put this runner out, with no need for a tag.
 pub fn Bases.base_owed(self, who: Origin) -> Base? {
+  claim if must_advance(@entries, who) {
+    result == who + 1
+  } else if @entries[who].status is :running and @entries[who].must_tag_up {
+    result == who
+  } else {
+    result is none
+  }
+
   if @is_forced(who) { return who + 1 }
   if @is_running(who) and @entries[who].must_tag_up { who } else { none }
 }
