@@ -147,6 +147,7 @@ fn Play.move_runners(edit self) {
   before = @bases
   @bases.step()
   for who in reverse 0..4 {
+    // The log has caught up with the runners ahead, and not yet with the rest.
     invariant every other in 0..4 {
       if is_log_true(old @log, before) and other >= who {
         is_logged(@log, other, @bases.entries[other].status)
