@@ -53,8 +53,8 @@ pub fn best_race(races: [Race]) -> Race? {
     every race in races { chosen.margin() >= race.margin() }
   }
 
-  // A sure way to wipe out the play's runs is never passed up.
-  claim if races.any(race => race.cancels_runs and race.margin() >= sure_margin) {
+  // A sure way to wipe out the play's runs is never passed up. Sure means by 1.2 seconds.
+  claim if races.any(race => race.cancels_runs and race.runner_time - race.ball_time >= 24) {
     result is some(chosen) and chosen.cancels_runs
   }
 

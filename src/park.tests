@@ -66,3 +66,9 @@ test "a fly to left is marked on the left, and the ball comes down on the mark" 
   landing = cell_of(picture(fly, 10), '×') else panic("there's no mark")
   expect landing.0 < 26 and cell_of(picture(fly, 40), '●') == landing
 }
+
+test "dots still show where a throw is going once it has been let go" {
+  var play = set_up(single_to_left, 0, [])
+  while play.ball is not :thrown(_) { play.step() }
+  expect picture(play, 1).count("•") > 3
+}
