@@ -109,3 +109,23 @@ test "after a third out, the next batter in the order leads off, behind the two 
   expect game.result is none and game.inning == 9 and game.outs == 0
   expect game.players().filter_map(player => player) == [:ruiz, :walsh, :kim]
 }
+
+// Sends the batter for second on every ball, which makes for short innings.
+fn greedy(take play: Play) -> Play { finish(play, [at(0, 0, :send)]) }
+
+// Every hit of a game, in order.
+fn hits_of(seed: Int, coach: fn(Play) -> Play) -> List<Hit> {
+  var game = Game.new(seed), hits = List<Hit>()
+  while game.result is none {
+    play = game.next_play()
+    hits.push(play.hit)
+    game.score(coach(play))
+  }
+
+  hits
+}
+
+test "seed 3 gives the same hits to a player whose innings end sooner" {
+  (patient, hasty) = (hits_of(3, play => idle(play)), hits_of(3, play => greedy(play)))
+  expect hasty.size < patient.size and hasty == patient[..hasty.size]
+}
