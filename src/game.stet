@@ -114,6 +114,9 @@ pub fn Game.score(edit self, play: Play) {
   claim (@result == :tied) == (is_last_out and @runs == visitors_runs)
   claim (@result == :lost) == (is_last_out and @runs < visitors_runs)
 
+  // How a play turns out has no effect on the hits that are still to come.
+  claim identical(@rng, old @rng)
+
   // Nobody's turn at bat is skipped, even between innings.
   claim Int(@batter) == (Int(old @batter) + 1) % 9
 

@@ -1,5 +1,5 @@
 import ./bases { Origin }
-import ./helpers { at, finish, grounder_to_short, set_up, single_to_left }
+import ./helpers { at, finish, grounder_to_short, scramble, set_up, single_to_left }
 
 // Doesn't touch a key.
 fn idle(take play: Play) -> Play { finish(play, []) }
@@ -113,19 +113,36 @@ test "after a third out, the next batter in the order leads off, behind the two 
 // Sends the batter for second on every ball, which makes for short innings.
 fn greedy(take play: Play) -> Play { finish(play, [at(0, 0, :send)]) }
 
-// Every hit of a game, in order.
-fn hits_of(seed: Int, coach: fn(Play) -> Play) -> List<Hit> {
-  var game = Game.new(seed), hits = List<Hit>()
+// What the player is dealt in a game: every hit, and which bases are taken as each inning starts.
+data Deal { hits: List<Hit> = [], openings: List<List<Bool>> = [] }
+
+fn dealt(seed: Int, coach: fn(Play) -> Play) -> Deal {
+  var game = Game.new(seed), deal = Deal {}
   while game.result is none {
+    if deal.openings.size == game.inning - 7 {
+      deal.openings.push(game.players().map(player => player is not none))
+    }
+
     play = game.next_play()
-    hits.push(play.hit)
+    deal.hits.push(play.hit)
     game.score(coach(play))
   }
 
-  hits
+  deal
 }
 
 test "seed 3 gives the same hits to a player whose innings end sooner" {
-  (patient, hasty) = (hits_of(3, play => idle(play)), hits_of(3, play => greedy(play)))
+  (patient, hasty) = (dealt(3, play => idle(play)).hits, dealt(3, play => greedy(play)).hits)
   expect hasty.size < patient.size and hasty == patient[..hasty.size]
+}
+
+fn agree_while_both_last<T: Equal>(these: [T], those: [T]) -> Bool {
+  these.first_items(those.size) == those.first_items(these.size)
+}
+
+test "a seed deals the same game however the runners are ordered about" (seed: Int, style: Int) {
+  cues = scramble(style).1
+  (still, busy) = (dealt(seed, play => idle(play)), dealt(seed, play => finish(play, cues)))
+  expect agree_while_both_last(still.hits, busy.hits)
+  expect agree_while_both_last(still.openings, busy.openings)
 }
