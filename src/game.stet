@@ -27,7 +27,9 @@ pub table Player | title: Str | speed: Speed {
 }
 
 pub type Game {
-  rng: Rng,
+  // The hits have a generator to themselves, since when an inning starts is up to the player.
+  hit_rng: Rng,
+  opening_rng: Rng,
   pub readonly arms: [Arm; 9],
   pub readonly inning: Inning = 7,
   pub readonly outs: Outs = 0,
@@ -43,7 +45,7 @@ pub fn Game.new(seed: Int) -> Game {
 
   var rng = random.new(seed)
   arms = fielders.random_arms(edit rng)
-  var game = Game { rng, arms }
+  var game = Game { hit_rng: rng, opening_rng: random.stream(seed, 1), arms }
   game.start_inning()
   game
 }
@@ -54,7 +56,7 @@ fn Player.after(self, places: Int) -> Player { Player.all[(Int(self) + places).f
 fn Game.start_inning(edit self) {
   (lead, trailing) = (@batter.after(-2), @batter.after(-1))
   @outs = 0
-  @on_base = match @rng.below(3) {
+  @on_base = match @opening_rng.below(3) {
     0 => [trailing, lead, none]
     1 => [trailing, none, lead]
     else => [none, trailing, lead]
@@ -93,11 +95,11 @@ pub fn Game.next_play(edit self) -> Play {
   }
 
   claim every position: Position { result.defense.arm(position) == @arms[Int(position)] }
-  claim identical(self, Game { ..old self, rng: @rng })
+  claim identical(self, Game { ..old self, hit_rng: @hit_rng })
 
   [first, second, third] = @on_base
   bases = Bases.new(@outs, @batter.speed, [first?.speed, second?.speed, third?.speed])
-  Play.new(Hit.random(edit @rng), bases, @arms)
+  Play.new(Hit.random(edit @hit_rng), bases, @arms)
 }
 
 // Takes in the result of the play that `next_play` last returned.
@@ -115,7 +117,7 @@ pub fn Game.score(edit self, play: Play) {
   claim (@result == :lost) == (is_last_out and @runs < visitors_runs)
 
   // How a play turns out has no effect on the hits that are still to come.
-  claim identical(@rng, old @rng)
+  claim identical(@hit_rng, old @hit_rng)
 
   // Nobody's turn at bat is skipped, even between innings.
   claim Int(@batter) == (Int(old @batter) + 1) % 9

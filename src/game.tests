@@ -52,7 +52,9 @@ test "running well wins far more games than standing still or running blindly" {
   set_time_limit(120s)  // It plays 300 games, and a thorough run checks the claims at every tick.
   (idle_wins, reckless_wins) = (wins(play => idle(play)), wins(play => reckless(play)))
   shrewd_wins = wins(play => shrewd(play))
-  expect idle_wins <= 10 and reckless_wins <= 10 and shrewd_wins >= 50
+
+  // Good running wins about half of all games, so 100 of them give 50, give or take 10.
+  expect idle_wins <= 10 and reckless_wins <= 10 and shrewd_wins >= 40
 }
 
 test "a game ends at the go-ahead run, or after the last out of the ninth" {
