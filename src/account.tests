@@ -1,5 +1,6 @@
 import ./field
 import ./helpers { at, deep_fly, film, finish, grounder_to_short, scramble, set_up, single_to_left }
+import ./hit { Hit }
 
 fn names() -> Names { ["Abe", "Bo", "Cy", "Dot"] }
 
@@ -51,6 +52,20 @@ test "a run that's canceled by a force" {
     The second baseman throws to first for Abe (ball 1.45s, runner 1.80s).
     Abe is put out at first by the first baseman.
     Dot is home, but a force for the third out cancels the run. Abe is out. No runs, side retired.
+    """
+}
+
+test "a sacrifice fly that ends while the relay still has the ball" {
+  drive = Hit { kind: :drive, angle: -32.0, carry: 330.0, hang: 60, roll: 2.6 }
+  play = finish(set_up(drive, 0, [3]), [at(60, 3, :send)])
+  expect play.ball is :held(grip) and grip.by is :shortstop
+  expect told(play) == """
+    Abe hits a deep drive to left field.
+    The left fielder makes the catch, and Abe is out.
+    With no play on anyone, the left fielder relays to second.
+    The shortstop winds up for a throw that's never made.
+    Dot crosses the plate!
+    Dot is home. Abe is out. 1 run, one out.
     """
 }
 
