@@ -1,5 +1,8 @@
 import ./field
-import ./helpers { at, deep_fly, film, finish, grounder_to_short, scramble, set_up, single_to_left }
+import ./helpers {
+  at, dash_from_third, deep_fly, film, film_of, finish, grounder_to_short, scramble, set_up,
+  single_to_left,
+}
 import ./hit { Hit }
 
 fn names() -> Names { ["Abe", "Bo", "Cy", "Dot"] }
@@ -164,6 +167,43 @@ test "each out, run and turn is told at the time and the place where it happened
       if not is_between_bases { heading = 0 } else if stride != 0 { heading = stride.sign() }
     }
   }
+}
+
+type Touch = gathered(Position) | threw(Position)
+
+// Going by the words alone, who gathered the batted ball, and then who threw it.
+fn touches_told(lines: [Line]) -> List<Touch> {
+  var touches = List<Touch>()
+  for line in lines {
+    text = line.text.lower_ascii()
+    for by in Position.all {
+      if ["picks it up", "makes the catch"].any(words => text.contains("{by.title} {words}")) {
+        touches.push(:gathered(by))
+      }
+
+      if ["throws", "relays"].any(word => text.contains("{by.title} {word}")) {
+        touches.push(:threw(by))
+      }
+    }
+  }
+
+  touches
+}
+
+// The same, going by the ball.
+fn touches_seen(frames: [Play]) -> List<Touch> {
+  frames[1..].filter_map(frame => match (frames[frame.tick - 1].ball, frame.ball) {
+    (:batted(_), :held(grip)) => Touch.gathered(grip.by)
+    (:held(grip), :thrown(_)) => Touch.threw(grip.by)
+    else => none
+  })
+}
+
+test "the account has each pickup, catch and throw that was made, in order, and no others" {
+  seed = each(0..500)
+  (start, cues) = if each(true, false) { scramble(seed) } else { dash_from_third(seed) }
+  frames = film_of(start, cues)
+  expect touches_told(story(frames[frames.size - 1], names())) == touches_seen(frames)
 }
 
 // Who gets the credit for Dot's run at tick 200, after the fielders chased these runners.

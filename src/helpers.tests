@@ -55,9 +55,22 @@ pub fn scramble(seed: Int) -> (Play, List<Cue>) {
   (Play.new(Hit.random(edit rng), bases, fielders.random_arms(edit rng)), cues)
 }
 
-// A scrambled play as it stood at the end of each tick, so that a tick is an index.
+// A random hit with a lone runner on third, who goes soon after it's caught or lands. Unlike a
+// scramble, it often ends with a run, whatever the fielders are in the middle of.
+pub fn dash_from_third(seed: Int) -> (Play, List<Cue>) {
+  var rng = random.new(seed)
+  hit = Hit.random(edit rng)
+  bases = Bases.new(0, rng.between(110, 150), [none, none, rng.between(110, 150)])
+  (Play.new(hit, bases, fielders.random_arms(edit rng)), [at(hit.hang + rng.below(10), 3, :send)])
+}
+
 pub fn film(seed: Int) -> List<Play> {
   (start, cues) = scramble(seed)
+  film_of(start, cues)
+}
+
+// A play as it stood at the end of each tick, so that a tick is an index.
+pub fn film_of(start: Play, cues: [Cue]) -> List<Play> {
   var play = copy start, frames: List<Play> = [start]
   while not play.is_over() {
     for cue in cues {
