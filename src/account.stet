@@ -20,7 +20,7 @@ pub data Line { tick: Size, text: Text, tone: Tone = :plain }
 pub fn story(play: Play, names: Names) -> List<Line> {
   var lines: List<Line> = [Line { tick: 0, text: "{names[0]} hits {play.hit.description()}." }]
   for index, happening in play.log {
-    var text = capitalized(sentence(happening.event, names))
+    var text = capitalized(unmade_throw(play, happening) else sentence(happening.event, names))
     if decoy(play.log[..index], happening) is some(who) {
       text.add(" {names[who]} drew the defense away.")
     }
@@ -29,6 +29,13 @@ pub fn story(play: Play, names: Names) -> List<Line> {
   }
 
   lines
+}
+
+// A throw is logged when its wind-up starts, so the play can end before the ball is let go.
+fn unmade_throw(play: Play, happening: Happening) -> Text? {
+  :threw(by, throw, _, _) = happening.event else return none
+  is_too_late = play.is_over() and happening.tick + throw.wind_up > play.tick
+  if is_too_late { "{by.title} winds up for a throw that's never made." } else { none }
 }
 
 // If this is a run, the teammate that the fielders went after while it was on its way.

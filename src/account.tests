@@ -72,6 +72,13 @@ test "a sacrifice fly that ends while the relay still has the ball" {
     """
 }
 
+test "while the play goes on, a throw is told as soon as its wind-up starts" {
+  var play = set_up(grounder_to_short, 0, [])
+  while not (play.ball is :held(grip) and grip.plan is :wind_up(_)) { play.step() }
+  expect story(play, names()).last()?.text
+    == "The shortstop throws to first for Abe (ball 1.80s, runner 2.20s)."
+}
+
 test "the story has a line for each out and each runner who got home, and no others" {
   (start, cues) = scramble(each(0..500))
   play = finish(start, cues)
