@@ -20,6 +20,13 @@ test "Esc quits, and the terminal is put back" {
   expect Stdout.out.contains("Everybody Keep Running")
 }
 
+test "a key that's typed with Alt held down doesn't quit the game" {
+  run_as_written()
+  Stdin.after(1s, "\x1b{each("z", "Q", " ")}")  // A terminal sends Esc and then the key.
+  Stdin.after(2s, "\x03")
+  expect main() == 130
+}
+
 test "Ctrl-C isn't a success" {
   run_as_written()
   Stdin.after(1s, "\x03")
