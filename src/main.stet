@@ -20,7 +20,7 @@ Options is cli.Cli
 const time_to_stop = 5s
 
 // With the mouse off, the terminal lets the user select an account's text.
-const screen_options = ui.Options { uses_mouse: false, uses_alt: false }
+const screen_options = ui.Options { uses_mouse: false }
 
 // Takes over the terminal, runs the view until it ends, and then puts the terminal back.
 fn run_on_screen(edit app: App) -> ui.Ending {
