@@ -38,9 +38,17 @@ pub type Bases {
     any who in 0..4 { @entries[who].status is :out }
   }
   claim if @ended_by_force { @outs == 3 }
-  // Only a catch makes a runner owe a tag-up.
+  // A tag-up is owed only after a catch, and only until the runner is back on the base.
   claim every who in 0..4 {
-    if @entries[who].must_tag_up { @flight is :caught }
+    if @entries[who].must_tag_up { @flight is :caught and @entries[who].runner.spot > who * leg }
+  }
+  // The ball comes down once, and nobody has to tag up for leaving a base after that.
+  claim every method {
+    if old @flight != :in_air {
+      @flight == old @flight and every who in 0..4 {
+        if @entries[who].must_tag_up { (old @entries)[who].must_tag_up }
+      }
+    }
   }
   // A runner is home only at the plate, once the ball has come down, and with no tag-up owed.
   claim every who in 0..4 {
@@ -263,11 +271,11 @@ fn Bases.move(edit self, who: Origin) {
   if not @is_running(who) { return }
   (low, high) = @room(who)
   @entries[who].runner.step(low, high)
+  if @entries[who].runner.spot == who * leg { @entries[who].must_tag_up = false }
 
   behind = @base_to_return_to(who)
   edit entry = @entries[who]
   if entry.runner.goal is some(goal) and goal < behind { entry.runner.goal = behind }
-  if entry.runner.spot == who * leg { entry.must_tag_up = false }
 
   // Until the ball is known to be good, a runner who gets to the plate waits there.
   if entry.runner.spot == 4 * leg and not entry.must_tag_up and @flight is not :in_air {
