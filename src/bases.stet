@@ -34,6 +34,10 @@ pub type Bases {
     }
   }
   claim every who in 0..4 { @entries[who].runner.spot >= who * leg }
+  // Nobody outruns their own legs.
+  claim every who in 0..4 {
+    @entries[who].runner.velocity.abs() <= @entries[who].runner.top_speed
+  }
   claim if @outs == 3 {
     any who in 0..4 { @entries[who].status is :out }
   }
@@ -189,6 +193,14 @@ pub fn Bases.give_order(edit self, who: Origin, order: Order) {
   claim identical(self, Bases { ..old self, entries: @entries })
   claim is_only_redirected((old @entries)[who], @entries[who])
   claim every other in 0..4 { other == who or @entries[other] == (old @entries)[other] }
+
+  // Nobody is told to give up a base that they have to keep.
+  claim if @is_running(who)
+      and @flight is not :in_air
+      and not @entries[who].must_tag_up
+      and @runner(who).goal is some(goal) {
+    goal >= @runner(who).spot / leg
+  }
 
   if not @is_running(who) { return }
   behind = @base_to_return_to(who)

@@ -78,6 +78,8 @@ pub fn Play.is_over(self) -> Bool {
 }
 
 pub fn Play.give_order(edit self, who: Origin, order: Order) {
+  claim if is_log_true(old @log, old @bases) { is_log_true(@log, @bases) }
+
   if not @is_over() { @bases.give_order(who, order) }
 }
 
