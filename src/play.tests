@@ -345,3 +345,55 @@ test "a fielder only runs at a runner who has to be tagged" {
     expect bases.base_owed(who) is none or bases.runner(who).velocity == 0
   }
 }
+
+test "a fielder runs at a moving runner from within 50 feet, until a throw would win by 0.3 seconds" {
+  frames = film(each(0..600))
+  for happening in frames[frames.size - 1].log {
+    (by, who) = match happening.event {
+      :chased(by, who) => (by, who)
+      :threw(by, _, _, some(race)) => (by, race.who)
+      else => continue
+    }
+
+    frame = frames[happening.tick]
+    runner = frame.bases.runner(who)
+    is_near = frame.defense.point(by).distance_to(path_point(runner.spot)) <= 50.0
+    if happening.event is :threw(_, _, _, some(race)) {
+      expect not is_near or race.margin() <= 6 or frame.bases.base_owed(who) is not none
+    } else {
+      race = race_with(frame.bases, frame.defense, by, who) else panic("the runner isn't safe")
+      expect is_near or race.is_cut_off() or runner.velocity == 0
+    }
+  }
+}
+
+test "a fielder takes half a second after a tag to go after the next runner" {
+  var play = straying([2, 3])
+  while outs(play).is_empty() { play.step() }
+  (tagged_at, logged) = (play.tick, play.log.size)
+  expect outs(play) is [:tagged(_)]
+
+  while play.log.size == logged { play.step() }
+  expect play.tick == tagged_at + 10
+}
+
+test "an outfielder who has to cover the base carries the ball in" {
+  var play = set_up(grounder_to_short, 0, [])
+  play.bases.land_ball()
+  for infielder in [Position.pitcher, Position.shortstop] {
+    play.defense.leave_post(infielder, Point { x: 0.0, y: -100.0 })
+  }
+
+  for tick in 1..=300 {
+    play.bases.step()
+    play.defense.step(tick)
+  }
+
+  // No free fielder is now nearer to second than the left fielder.
+  play.defense.leave_post(:second, base_point(0))
+  play.tick = 300
+  play.ball = :held(Grip { by: :left, since: 300, plan: :look, until: 301, is_relay: false })
+  play = finish(play, [])
+  expect play.log.is_empty() and play.ball_point().is_in_infield()
+  expect fates(play) == [:safe(1), none, none, none]
+}

@@ -1,7 +1,7 @@
 // A Session runs the view with no terminal.
 import random
 import ./bases { Order }
-import ./helpers { finish, scramble }
+import ./helpers { at, deep_fly, finish, scramble, set_up }
 
 type Rig { app: App, session: ui.Session }
 
@@ -293,4 +293,19 @@ test "the latest of the story is under the park, and the account has all of it, 
     time = "{line.tick / 20}.{(line.tick % 20 * 5).zero_pad(2)}s"
     expect screen.contains(" {time} {line.text.first_bytes(50)}")
   }
+}
+
+test "the account has outs in red, runs in green and the rest plain" {
+  play = finish(set_up(deep_fly, 0, [3]), [at(92, 3, :send)])
+  var session = ui.Session.new((80, 24))
+  runs = session
+    .render((edit provider) => with ui.View = edit provider {
+      account_screen(play, ["Abe", "Bo", "Cy", "Dot"])
+    })
+    .runs()
+    .flat_map(row => row)
+
+  (words, color): (Str, tui.Color) =
+    each(("Abe hits", :usual), ("makes the catch", :red), ("crosses the plate", :green))
+  expect runs.first_where(run => run.text.contains(words))?.style.color == color
 }
