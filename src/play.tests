@@ -377,7 +377,7 @@ test "a fielder takes half a second after a tag to go after the next runner" {
   expect play.tick == tagged_at + 10
 }
 
-test "an outfielder who has to cover the base carries the ball in" {
+test "a fielder in the outfield carries the ball in if nobody can cover the base sooner" {
   var play = set_up(grounder_to_short, 0, [])
   play.bases.land_ball()
   for infielder in [Position.pitcher, Position.shortstop] {
@@ -389,10 +389,13 @@ test "an outfielder who has to cover the base carries the ball in" {
     play.defense.step(tick)
   }
 
-  // No free fielder is now nearer to second than the left fielder.
-  play.defense.leave_post(:second, base_point(0))
-  play.tick = 300
-  play.ball = :held(Grip { by: :left, since: 300, plan: :look, until: 301, is_relay: false })
+  // The second baseman goes out into center field, which leaves the left fielder to cover.
+  play.defense.leave_post(:second, Point { x: 0.0, y: 300.0 })
+  for tick in 301..=350 { play.defense.step(tick) }
+
+  by = each(Position.left, Position.second)
+  play.tick = 350
+  play.ball = :held(Grip { by, since: 350, plan: :look, until: 351, is_relay: false })
   play = finish(play, [])
   expect play.log.is_empty() and play.ball_point().is_in_infield()
   expect fates(play) == [:safe(1), none, none, none]
