@@ -3,7 +3,17 @@
 ## Open questions about the spec
 - It doesn't say what a whole game is. Here it's the last three innings, with a lead to overcome.
 - It doesn't say where runners end up when the third out catches them between bases. Here they're
-  left on separate bases, in their order, and none is given a run.
+  left on separate bases, in their order, and none is given a run. So the account can leave a runner
+  on a base that they never reached. It could just say "left on base".
+- Should a runner have to brake for a base or a teammate? Here they stop dead, and so turn sooner
+  than they could in the open. Fielders don't allow for that, so about once in 25,000 random plays a
+  runner beats a throw that was timed to win. Braking would make every close play slower.
+- Should a fielder who's winding up tag a runner who comes within reach? Here they don't, even while
+  waiting seconds for a teammate to cover the base. They could call off the throw instead.
+- Should an order to everyone spare a runner who's going back to tag up, as it does a forced runner?
+  Here it doesn't, so T after a catch, meant for the runner on third, can get another doubled off.
+- Should T add a base for a forced runner who's on the way to the next one? Here it doesn't, so with
+  the bases loaded and the ball down, T does nothing until someone gets there. Their own keys work.
 
 ## Rules that must always hold
 1. Every runner ends the play safe on a separate base, out or home.
@@ -17,6 +27,7 @@
 ## Other rules
 - Every inning starts with the two previous batters on base. Runners stay on base between plays.
 - The game ends with the play that takes the lead, or after the ninth, when it can be a tie.
+- A seed also fixes which bases are taken as each inning starts. Playing again uses the next seed.
 - Every ball is fair and stays in the park. There are no errors, leads, steals or infield fly rule.
 - Forced runners set off by themselves when the ball lands, and runners who left early start back at
   a catch. Either can then be told otherwise.
@@ -25,16 +36,22 @@
   bases, but it never stops or turns them.
 - A runner never gives up a base, unless it was reached while the ball was in the air or before
   tagging up. One who reaches the plate under a fly waits there until it lands.
-- A runner pulls up behind a teammate, and can't join one on a base. Fielders' timings assume that
-  the way is clear.
+- A runner stops dead at a base, or behind a teammate, and can't join one on a base. Fielders'
+  timings assume that the way is clear, and that a runner who has to turn starts braking at once.
 - A tag on a forced runner counts as a force. Doubling a runner off doesn't, so an earlier run stands.
 - Fielders see how runners move, but not their orders. They take a sure out (the ball wins by 1.2
   seconds, or they're already in the way) on the lead runner, or with two out a sure force. Failing
   that, they take the best close play.
-- A fielder who's after one runner looks at the others only every two seconds, or when that runner
-  can't be beaten. The relay looks at everyone.
+- A fielder who's after one runner looks at the others only every two seconds after taking the ball,
+  or when that runner can't be beaten. The relay looks at everyone.
+- A fielder runs at a runner who has to be tagged and is within 50 feet, until a throw would win by
+  only 0.3 seconds. After a tag, they take half a second to go after anyone else.
+- A wind-up takes 0.3 seconds, or until the receiver can be there, and no out is made during it. A
+  throw is told and timed from the start of its wind-up. If the play ends first, the account says
+  that it was never made.
 - With no play on anyone, an outfielder throws ahead of the lead runner, and an infielder runs at
   anyone who's standing off a base.
 - A play ends at the third out, when nobody is left running, or when every runner has stayed on a
   base for three quarters of a second with the ball held in the infield.
+- Enter does what Space does, H what `?` does, and `=` what `+` does. A key with Alt does nothing.
 - The game waits while the terminal is smaller than 80 by 24.

@@ -72,8 +72,8 @@ pub fn App.give_order(edit self, who: Origin, order: Order) {
   if @phase is :live | :paused and not @is_reading_guide { @play.give_order(who, order) }
 }
 
-// Those who are already making for a base that they have to reach keep going, so that calling
-// everyone back on a fly ball doesn't stop the batter.
+// Those who are already making for a base that they're forced to keep going, so that calling
+// everyone back on a fly ball doesn't stop the batter. One who's going back to tag up isn't spared.
 pub fn App.give_order_to_all(edit self, order: Order) {
   spec before = (old @play).bases
   claim every who in 0..4 {
