@@ -1,19 +1,7 @@
 # Notes
 
 ## Open questions about the spec
-- It doesn't say what a whole game is. Here it's the last three innings, with a lead to overcome.
-- It doesn't say where runners end up when the third out catches them between bases. Here they're
-  left on separate bases, in their order, and none is given a run. So the account can leave a runner
-  on a base that they never reached. It could just say "left on base".
-- Should a runner have to brake for a base or a teammate? Here they stop dead, and so turn sooner
-  than they could in the open. Fielders don't allow for that, so about once in 25,000 random plays a
-  runner beats a throw that was timed to win. Braking would make every close play slower.
-- Should a fielder who's winding up tag a runner who comes within reach? Here they don't, even while
-  waiting seconds for a teammate to cover the base. They could call off the throw instead.
-- Should an order to everyone spare a runner who's going back to tag up, as it does a forced runner?
-  Here it doesn't, so T after a catch, meant for the runner on third, can get another doubled off.
-- Should T add a base for a forced runner who's on the way to the next one? Here it doesn't, so with
-  the bases loaded and the ball down, T does nothing until someone gets there. Their own keys work.
+None.
 
 ## Rules that must always hold
 1. Every runner ends the play safe on a separate base, out or home.
@@ -22,7 +10,10 @@
 4. Runners take time to reverse, and never pass each other.
 5. Fielders throw at a runner only if the ball can get there first. A tie goes to the runner.
 6. A run doesn't count if the runner left early on a catch, or if the third out is a force.
-7. Every play ends, with an account of what really happened.
+7. Every play ends, with an account that tells only what really happened.
+8. An order to everyone never stops or turns a runner who's on the way to a base that they must
+   reach or return to.
+9. A seed deals the same game from one version to the next.
 
 ## Other rules
 - Every inning starts with the two previous batters on base. Runners stay on base between plays.
