@@ -148,3 +148,13 @@ test "a seed deals the same game however the runners are ordered about" (seed: I
   expect agree_while_both_last(still.hits, busy.hits)
   expect agree_while_both_last(still.openings, busy.openings)
 }
+
+// A hit's hang time is drawn from the same numbers as the rest of it, so it stands for the hit.
+test "a seed deals the game that it always has" {
+  deal = dealt(3, play => idle(play))
+  expect deal.hits[..9].map(hit => hit.hang) == [62, 71, 59, 4, 4, 3, 3, 35, 36]
+  expect deal.openings
+    == [[true, true, false, true], [true, true, false, true], [true, false, true, true]]
+  expect Game.new(3).arms
+    == [:average, :strong, :weak, :strong, :weak, :average, :weak, :average, :strong]
+}
