@@ -309,3 +309,50 @@ test "the account has outs in red, runs in green and the rest plain" {
     each(("Abe hits", :usual), ("makes the catch", :red), ("crosses the plate", :green))
   expect runs.first_where(run => run.text.contains(words))?.style.color == color
 }
+
+// Swings if the play hasn't begun, and runs it until its own clock shows `time`.
+fn Rig.run_until(edit self, time: Duration) {
+  if @app.phase is :ready { _ = @press(" ") }
+  while @app.play.tick < time.ms() / 50 { @app.tick() }
+}
+
+// Lets the play finish, and returns the words of its account as one line. Then goes on to the next.
+fn Rig.read_account(edit self) -> Text {
+  @run_until(0s)
+  while @app.is_moving() { @app.tick() }
+  words = @press("").replace("│", " ").words().list().join(" ")
+  _ = @press(" ")
+  words
+}
+
+// In seed 0, Okafor is sent off first under a fly, which has just been caught. Ruiz is on third.
+fn caught_off_first() -> Rig {
+  var rig = Rig.new(0)
+  rig.run_until(1550ms)
+  _ = rig.press("w")
+  rig.run_until(2700ms)
+  expect rig.press("").contains("MUST RETURN to first")
+  rig
+}
+
+test "T after a catch brings the runner home from third, and lets another get back to first" {
+  var rig = caught_off_first()
+  _ = rig.press("t")
+  expect rig.read_account()
+    .contains("Ruiz is home. Okafor is safe at first. Tanaka is out. 1 run, one out.")
+}
+
+test "G after a catch doesn't stop a runner who's going back to tag up" {
+  var rig = caught_off_first()
+  _ = rig.press("g")
+  expect rig.read_account().contains("Ruiz is safe at third. Okafor is safe at first.")
+}
+
+test "a runner's own key can still give up a tag-up, to draw the throw" {
+  var rig = caught_off_first()
+  _ = rig.press("wr")
+  told = rig.read_account()
+  expect told.contains("Okafor left early, and is doubled off first")
+  expect told.contains("Ruiz crosses the plate! Okafor drew the defense away.")
+  expect told.contains("1 run, two out.")
+}
