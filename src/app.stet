@@ -76,12 +76,10 @@ pub fn App.give_order(edit self, who: Origin, order: Order) {
 // everyone back on a fly ball doesn't stop the batter. One who's going back to tag up isn't spared.
 pub fn App.give_order_to_all(edit self, order: Order) {
   spec before = (old @play).bases
+
+  // Nobody is stopped or turned on the way to a base that they must reach or return to.
   claim every who in 0..4 {
-    if before.is_forced(who)
-        and (who == 0 or before.flight is :down)
-        and (before.runner(who).goal else 0) > who {
-      (@play.bases.runner(who).goal else 0) > who
-    }
+    if is_on_way_to_owed_base(before, who) { is_on_way_to_owed_base(@play.bases, who) }
   }
 
   for who in 0..4 {
@@ -94,6 +92,14 @@ pub fn App.give_order_to_all(edit self, order: Order) {
     // One who had been sent farther gives up only the extra bases.
     if keeps_going and not is_bound_for_next_base(@play.bases, who) { @give_order(who, :send) }
   }
+}
+
+// Going by the base where the ball would put the runner out. Under a fly, only the batter has to
+// run.
+spec fn is_on_way_to_owed_base(bases: Bases, who: Origin) -> Bool {
+  base = bases.base_owed(who) else return false
+  goal = bases.runner(who).goal else return false
+  if base == who { goal == base } else { goal >= base and (who == 0 or bases.flight is :down) }
 }
 
 // Whether the runner has been told to go at least one base beyond where they began.
