@@ -22,9 +22,10 @@ None.
 - Every ball is fair and stays in the park. There are no errors, leads, steals or infield fly rule.
 - Forced runners set off by themselves when the ball lands, and runners who left early start back at
   a catch. Either can then be told otherwise.
-- An order to everyone leaves out the batter on the way to first, and a forced runner on the way to
-  the next base once the ball is down. If they've been sent farther, it can add or drop the extra
-  bases, but it never stops or turns them.
+- An order to everyone can add or drop the extra bases of a forced runner who has been sent farther.
+- An order to everyone leaves out a runner who has been told to go back to tag up, by the catch or by
+  a key, even while they're slowing down to turn. It isn't saved for later. It applies again once
+  they've touched the base, or have been sent on or held by their own keys.
 - A runner never gives up a base, unless it was reached while the ball was in the air or before
   tagging up. One who reaches the plate under a fly waits there until it lands.
 - A runner stops dead at a base, or behind a teammate, and can't join one on a base. Fielders'

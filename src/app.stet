@@ -72,8 +72,8 @@ pub fn App.give_order(edit self, who: Origin, order: Order) {
   if @phase is :live | :paused and not @is_reading_guide { @play.give_order(who, order) }
 }
 
-// Those who are already making for a base that they're forced to keep going, so that calling
-// everyone back on a fly ball doesn't stop the batter. One who's going back to tag up isn't spared.
+// Those who are already making for a base that they must reach or return to keep going, so that
+// calling everyone back on a fly ball doesn't stop the batter.
 pub fn App.give_order_to_all(edit self, order: Order) {
   spec before = (old @play).bases
 
@@ -84,6 +84,8 @@ pub fn App.give_order_to_all(edit self, order: Order) {
 
   for who in 0..4 {
     bases = @play.bases
+    if bases.entries[who].must_tag_up and bases.runner(who).goal == who { continue }
+
     has_to_run = bases.is_forced(who) and (who == 0 or bases.flight is :down)
     keeps_going = has_to_run and is_bound_for_next_base(bases, who)
     if keeps_going and bases.runner(who).goal == who + 1 { continue }

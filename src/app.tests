@@ -43,3 +43,53 @@ test "a forced runner who was stopped by their own key goes again with everyone"
   app.give_order_to_all(:send)
   expect app.goals()[..2] == [1, 2]
 }
+
+// A fly has just been caught, and the runner from first is still going full tilt for second.
+fn caught_off_first() -> App {
+  var app = playing(set_up(deep_fly, 0, [1]), 70)
+  app.give_order(1, :send)
+  while app.play.bases.flight is :in_air { app.tick() }
+  expect app.play.bases.runner(1).velocity == 132
+  app
+}
+
+test "orders to everyone make no difference to a runner who's going back, then or afterward" {
+  var left_alone = caught_off_first()
+  if each(true, false) {
+    // This one is going back because of a key, and not the catch.
+    left_alone.give_order(1, :send)
+    left_alone.give_order(1, :turn_back)
+  }
+
+  order = each(Order.all)
+  var app = copy left_alone
+  while app.phase is :live {
+    if app.play.bases.entries[1].must_tag_up { app.give_order_to_all(order) }
+    app.tick()
+    left_alone.tick()
+    expect app.play.bases == left_alone.play.bases
+  }
+
+  expect app.play.bases.fate(1) == :safe(1)
+}
+
+test "a runner who has tagged up goes with everyone again" {
+  var app = caught_off_first()
+  while app.play.bases.entries[1].must_tag_up { app.tick() }
+  app.give_order_to_all(:send)
+  expect app.goals()[1] == 2
+}
+
+test "a runner who owes a tag-up but was sent on or held takes orders with everyone" {
+  (own, order, goal): (Order, Order, Int?) = each(
+    (:send, :turn_back, 1),
+    (:hold, :turn_back, 1),
+    (:send, :hold, none),
+    (:send, :send, 3),
+    (:hold, :send, 2),
+  )
+  var app = caught_off_first()
+  app.give_order(1, own)
+  app.give_order_to_all(order)
+  expect app.goals()[1] == goal
+}
