@@ -356,3 +356,45 @@ test "a runner's own key can still give up a tag-up, to draw the throw" {
   expect told.contains("Ruiz crosses the plate! Okafor drew the defense away.")
   expect told.contains("1 run, two out.")
 }
+
+// Runs the play until the ball lands, and pauses it there.
+fn Rig.pause_at_landing(edit self) {
+  @run_until(Duration.from_ms(@app.play.hit.hang * 50))
+  expect @app.play.bases.flight is :down and @press(" ").contains("resume")
+}
+
+// What each runner's card says that they're doing, lead runner first.
+fn Rig.cards_after(edit self, keys: Str) -> List<Text> {
+  rows = @press(keys).lines().map(row => Text(row))
+  names = @app.game.names().reversed().filter(name => not name.is_empty())
+  names.map(name => {
+    row = rows.find_where(row => row.contains("  {name}")) else panic("{name} has no card")
+    status = rows[row + 1].split_text("    ").last() else panic("the card is blank")
+    Text(status.trim())
+  })
+}
+
+const all_forced: List<Text> = ["FORCED to third", "FORCED to second", "FORCED to first"]
+
+test "once the ball is down, T again sends the forced runners one more base" {
+  var rig = Rig.new(18)
+  rig.pause_at_landing()
+  expect rig.cards_after("t") == all_forced
+  expect rig.cards_after("t") == ["Going home", "Going to third", "Going to second"]
+  expect rig.cards_after("g") == all_forced
+
+  // The second hit is caught, so the ball is next down in the third play.
+  _ = rig.press(" ")
+  _ = rig.read_account()
+  expect rig.read_account().contains("makes the catch")
+  rig.pause_at_landing()
+  expect rig.cards_after("t") == ["FORCED to home"] + all_forced
+}
+
+test "a T while the ball is in the air doesn't count as the first" {
+  var rig = Rig.new(18)
+  rig.run_until(500ms)
+  _ = rig.press("t")
+  rig.pause_at_landing()
+  expect rig.cards_after("t") == all_forced
+}
