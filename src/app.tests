@@ -1,3 +1,4 @@
+import random
 import ./helpers { deep_fly, grounder_to_short, set_up }
 
 // A live play, at this tick.
@@ -92,4 +93,55 @@ test "a runner who owes a tag-up but was sent on or held takes orders with every
   app.give_order(1, own)
   app.give_order_to_all(order)
   expect app.goals()[1] == goal
+}
+
+// Whether the runner has to reach a base or return to one, and has been told to.
+fn is_doing_as_required(bases: Bases, who: Origin) -> Bool {
+  goal = bases.runner(who).goal else return false
+  if bases.entries[who].must_tag_up { return goal == who }
+  bases.is_forced(who) and goal > who and (who == 0 or bases.flight is :down)
+}
+
+// Where README.md says that a runner is going after an order to everyone.
+fn goal_after(play: Play, who: Origin, order: Order, is_further_send: Bool) -> Int? {
+  var by_own_key = copy play
+  by_own_key.give_order(who, order)
+  (before, own) = (play.bases.runner(who).goal, by_own_key.bases.runner(who).goal)
+  if not is_doing_as_required(play.bases, who) { return own }
+  if play.bases.entries[who].must_tag_up { return before }
+  if order is :send and (is_further_send or before != who + 1) { return own }
+  who + 1
+}
+
+test "all through a game, each order to everyone sends each runner where README.md says" (
+  seed: Int,
+) {
+  var app = App.new(seed), rng = random.new(seed), sends_since_landing = 0
+  while app.phase is not :final {
+    if app.phase is :ready { sends_since_landing = 0 }
+    order = Order.all[rng.below(3)]
+    match rng.below(12) {
+      0 => app.toggle_guide()
+      1 | 2 | 3 => app.proceed()
+      4 => app.give_order(rng.below(4), order)
+      5 | 6 | 7 => {
+        is_heard = app.phase is :live | :paused and not app.is_reading_guide
+        if is_heard and order is :send and app.play.bases.flight is :down {
+          sends_since_landing += 1
+        }
+
+        expected = if is_heard {
+          [0, 1, 2, 3].map(who => goal_after(app.play, who, order, sends_since_landing > 1))
+        } else {
+          app.goals()
+        }
+
+        app.give_order_to_all(order)
+        expect app.goals() == expected
+      }
+      else => for _ in 0..rng.below(30) {
+        if app.is_moving() { app.tick() }
+      }
+    }
+  }
 }
