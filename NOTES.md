@@ -22,7 +22,9 @@ None.
 - Every ball is fair and stays in the park. There are no errors, leads, steals or infield fly rule.
 - Forced runners set off by themselves when the ball lands, and runners who left early start back at
   a catch. Either can then be told otherwise.
-- An order to everyone can add or drop the extra bases of a forced runner who has been sent farther.
+- Any T adds a base for a forced runner who has already been sent farther. G and B drop the extras.
+- The T's of a play are counted whatever keys come between. One that's pressed while the guide is
+  open does nothing, and isn't counted.
 - An order to everyone leaves out a runner who has been told to go back to tag up, by the catch or by
   a key, even while they're slowing down to turn. It isn't saved for later. It applies again once
   they've touched the base, or have been sent on or held by their own keys.

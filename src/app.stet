@@ -23,6 +23,8 @@ pub type App {
   pub readonly phase: Phase = :ready,
   pub readonly pace: Pace = :normal,
   pub readonly is_reading_guide: Bool = true,
+  // Whether everyone has been sent since this play's ball came down.
+  has_sent_all: Bool = false,
 }
 
 pub fn App.new(seed: Int) -> App {
@@ -57,6 +59,7 @@ pub fn App.proceed(edit self) {
     :dead(_) => @phase = :account
     :account => {
       @game.score(@play)
+      @has_sent_all = false
       @phase = if @game.result is none { :ready } else { :final }
       if @game.result is none { @play = @game.next_play() }
     }
@@ -68,12 +71,15 @@ pub fn App.change_pace(edit self, steps: Int) {
   @pace = Pace.all.get(Int(@pace) + steps) else @pace
 }
 
+fn App.is_taking_orders(self) -> Bool { @phase is :live | :paused and not @is_reading_guide }
+
 pub fn App.give_order(edit self, who: Origin, order: Order) {
-  if @phase is :live | :paused and not @is_reading_guide { @play.give_order(who, order) }
+  if @is_taking_orders() { @play.give_order(who, order) }
 }
 
 // Those who are already making for a base that they must reach or return to keep going, so that
-// calling everyone back on a fly ball doesn't stop the batter.
+// calling everyone back on a fly ball doesn't stop the batter. Once the ball is down, the first
+// send is for those who aren't forced, and each further one is for the forced too.
 pub fn App.give_order_to_all(edit self, order: Order) {
   spec before = (old @play).bases
 
@@ -82,13 +88,21 @@ pub fn App.give_order_to_all(edit self, order: Order) {
     if is_on_way_to_owed_base(before, who) { is_on_way_to_owed_base(@play.bases, who) }
   }
 
+  if not @is_taking_orders() { return }
+  is_further_send = order is :send and @has_sent_all
+  if order is :send and @play.bases.flight is :down { @has_sent_all = true }
+
   for who in 0..4 {
+    invariant every other in 0..4 {
+      if is_on_way_to_owed_base(before, other) { is_on_way_to_owed_base(@play.bases, other) }
+    }
+
     bases = @play.bases
     if bases.entries[who].must_tag_up and bases.runner(who).goal == who { continue }
 
     has_to_run = bases.is_forced(who) and (who == 0 or bases.flight is :down)
     keeps_going = has_to_run and is_bound_for_next_base(bases, who)
-    if keeps_going and bases.runner(who).goal == who + 1 { continue }
+    if keeps_going and bases.runner(who).goal == who + 1 and not is_further_send { continue }
     @give_order(who, order)
 
     // One who had been sent farther gives up only the extra bases.

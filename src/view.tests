@@ -383,10 +383,10 @@ test "once the ball is down, T again sends the forced runners one more base" {
   expect rig.cards_after("t") == ["Going home", "Going to third", "Going to second"]
   expect rig.cards_after("g") == all_forced
 
-  // The second hit is caught, so the ball is next down in the third play.
+  // The next two hits are caught, so the ball isn't down again until the fourth play.
   _ = rig.press(" ")
   _ = rig.read_account()
-  expect rig.read_account().contains("makes the catch")
+  for _ in 0..2 { expect rig.read_account().contains("makes the catch") }
   rig.pause_at_landing()
   expect rig.cards_after("t") == ["FORCED to home"] + all_forced
 }
