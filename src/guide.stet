@@ -4,7 +4,7 @@ import extra/tui { Run, Style }
 import ./controls { Keys, color_of, keys_for, keys_for_all }
 import ./game { visitors_runs }
 
-const topics = [
+const rules = [
   (
     "Must advance",
     "The batter must run. Once the ball lands, so must any runner with no empty base behind: they're FORCED, and out if the ball gets to the next base first. An out behind lifts the force.",
@@ -17,11 +17,9 @@ const topics = [
     "Otherwise",
     "A runner is safe on a base and can be tagged off it. No passing or sharing. No run counts if the third out is a force.",
   ),
-  (
-    "Draw a throw",
-    "Fielders take a sure out over a close play, and stare at a runner they've trapped. Dangle one, and send another home!",
-  ),
 ]
+
+const tip = "Fielders take a sure out over a close play, and stare at a runner they've trapped. Dangle one, and send another home!"
 
 pub fn show() {
   ui.panel("Guide", height: :fill, padding: (1, 0), () => {
@@ -30,13 +28,17 @@ pub fn show() {
     )
     ui.spacer()
     key_table()
-    for (title, text) in topics {
-      ui.spacer()
-      ui.row(() => {
-        ui.label(title, style: Style { bold: true }, width: :fixed(14))
-        ui.text(text, width: :fill)
-      })
-    }
+    ui.spacer()
+    for (title, text) in rules { topic(title, text) }
+    ui.spacer()
+    topic("Draw a throw", tip)
+  })
+}
+
+fn topic(title: Str, text: Str) {
+  ui.row(() => {
+    ui.label(title, style: Style { bold: true }, width: :fixed(14))
+    ui.text(text, width: :fill)
   })
 }
 
@@ -45,6 +47,9 @@ fn key_table() {
   key_row("Send", keys => keys.send, "take the next base; again for one more")
   key_row("Hold", keys => keys.hold, "drop extra bases, or else stop")
   key_row("Back", keys => keys.turn_back, "turn back, which takes a moment")
+  ui.text(
+    "T, G and B leave out the batter going to first, forced runners and anyone going back to tag up. Once the ball is down, T again sends the forced too."
+  )
 }
 
 fn key_row(title: Str, key: fn(Keys) -> Char, help: Str) {

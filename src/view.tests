@@ -173,6 +173,15 @@ test "the whole guide fits on the screen, and opening it pauses a play" {
   expect rig.press(" ").contains("resume") and rig.goals() == [1, 1, 2]
 }
 
+test "the guide says whom the keys for everyone leave out" {
+  var rig = Rig.new(0)
+  words = rig.press("?").replace("│", " ").words().list().join(" ")
+  expect words.contains(
+    "T, G and B leave out the batter going to first, forced runners and anyone going back to tag up."
+  )
+  expect words.contains("Once the ball is down, T again sends the forced too.")
+}
+
 test "an account that's too long for the screen scrolls" {
   plays = List.filled_by(300, seed => {
     (start, cues) = scramble(seed)
