@@ -58,6 +58,12 @@ test "a run that's canceled by a force" {
     """
 }
 
+test "a batter who's still short of first at the third out isn't said to be there" {
+  play = finish(set_up(grounder_to_short, 2, [1]), [])
+  expect play.bases.runner(0).spot < 9000
+  expect summary(play, names()) == "Bo is out. Abe is left on base. No runs, side retired."
+}
+
 test "a sacrifice fly that ends while the relay still has the ball" {
   drive = Hit { kind: :drive, angle: -32.0, carry: 330.0, hang: 60, roll: 2.6 }
   play = finish(set_up(drive, 0, [3]), [at(60, 3, :send)])
