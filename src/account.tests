@@ -247,6 +247,22 @@ test "the summary gives each runner's base, and the runs and outs" {
   expect text.ends_with(" {runs}, {outs}.")
 }
 
+test "the summary names only a base that the runner is standing on, and none after a third out" {
+  (start, cues) = scramble(each(0..500))
+  play = finish(start, if each(true, false) { cues } else { [] })
+  sentences = summary(play, names()).split_text(". ")
+  for who, name in names() {
+    if not play.bases.is_running(who) { continue }
+    said = sentences.filter(sentence => sentence.contains(name))
+    spot = play.bases.runner(who).spot
+    if play.bases.outs == 3 {
+      expect said == ["{name} is left on base"]
+    } else {
+      expect spot % 9000 == 0 and said == ["{name} is safe at {base_words[spot / 9000]}"]
+    }
+  }
+}
+
 test "a chase names the runner who is chased" {
   expect sentence(:chased(:third, 2), names()) == "the third baseman runs at Cy."
 }
