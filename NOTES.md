@@ -47,5 +47,7 @@ None.
   anyone who's standing off a base.
 - A play ends at the third out, when nobody is left running, or when every runner has stayed on a
   base for three quarters of a second with the ball held in the infield.
+- After a third out, the account says "left on base" of everyone who's neither out nor home, and
+  names no base.
 - Enter does what Space does, H what `?` does, and `=` what `+` does. A key with Alt does nothing.
 - The game waits while the terminal is smaller than 80 by 24.

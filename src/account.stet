@@ -62,7 +62,8 @@ pub fn summary(play: Play, names: Names) -> Text {
   for who in reverse 0..4 {
     fate = play.bases.fate(who) else continue
     sentences.push(match fate {
-      :safe(base) if play.bases.outs == 3 => "{names[who]} is left on {base_name(base)}."
+      // The third out can catch a runner anywhere, and not only on the base that they're assigned.
+      :safe(_) if play.bases.outs == 3 => "{names[who]} is left on base."
       :safe(base) => "{names[who]} is safe at {base_name(base)}."
       :out => "{names[who]} is out."
       :home if play.bases.ended_by_force =>

@@ -42,7 +42,7 @@ test "a runner who left early" {
     Cy turns around and makes for third.
     The center fielder throws to second for Cy (ball 2.65s, runner 4.75s).
     Cy left early, and is doubled off second by the shortstop.
-    Cy is out. Bo is left on first. Abe is out. No runs, side retired.
+    Cy is out. Bo is left on base. Abe is out. No runs, side retired.
     """
 }
 
