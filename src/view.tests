@@ -407,3 +407,24 @@ test "a T while the ball is in the air doesn't count as the first" {
   rig.pause_at_landing()
   expect rig.cards_after("t") == all_forced
 }
+
+// The account of the game's nth play, if no order is ever given.
+fn untouched_account(seed: Int, nth: Int) -> Text {
+  var rig = Rig.new(seed)
+  for _ in 1..nth { _ = rig.read_account() }
+  rig.read_account()
+}
+
+test "a routine force isn't called a decoy" {
+  told = untouched_account(3, 2)
+  expect told.contains("7.15s Ruiz crosses the plate!") and told.contains("Ruiz is home.")
+  expect not told.contains("drew the defense away")
+}
+
+test "nobody gets the credit for a run that's canceled" {
+  told = untouched_account(7, 3)
+  expect told.contains(
+    "Ruiz is home, but a force for the third out cancels the run. Okafor is out. Tanaka is out. Novak is left on base. No runs, side retired."
+  )
+  expect not told.contains("drew the defense away")
+}
