@@ -1,7 +1,7 @@
 import ./field
 import ./helpers {
-  at, dash_from_third, deep_fly, film, film_of, finish, grounder_to_short, scramble, set_up,
-  single_to_left,
+  at, dash_from_third, deep_fly, film, film_of, finish, free_for_all, grounder_to_short, scramble,
+  set_up, single_to_left,
 }
 import ./hit { Hit }
 
@@ -229,6 +229,48 @@ test "a decoy is the last teammate that the fielders went after while the run wa
   expect credited([]) is none and credited([(119, 0)]) is none
   expect credited([(120, 0)]) == 0 and credited([(130, 0), (150, 1)]) == 1
   expect credited([(130, 3), (150, 1)]) is none
+}
+
+// The runners that the fielders went after in the four seconds before the log's entry at `index`,
+// and whether each was then short of a base that the runners behind were forcing them to.
+fn pursued(frames: [Play], index: Int) -> List<(Origin, Bool)> {
+  log = frames[frames.size - 1].log
+  log[..index].filter(each => log[index].tick - each.tick <= 80).filter_map(each => {
+    who = match each.event {
+      :threw(_, _, _, some(race)) | :carried(_, race) => race.who
+      :chased(_, runner) => runner
+      else => return none
+    }
+
+    entries = frames[each.tick].bases.entries
+    is_pushed = entries[..who].all(entry => entry.status is :running)
+    (who, is_pushed and entries[who].runner.spot < (who + 1) * 9000)
+  })
+}
+
+test "a run that counts is credited to the last unforced teammate who was pursued, and no other is" {
+  seed = each(0..500)
+  (start, cues) = if each(true, false) { scramble(seed) } else { free_for_all(seed) }
+  frames = film_of(start, cues)
+  play = frames[frames.size - 1]
+  lines = story(play, names())
+  for index, happening in play.log {
+    text = lines[index + 1].text
+    :scored(scorer) = happening.event else {
+      expect not text.contains("drew")
+      continue
+    }
+
+    var expected = "{names()[scorer]} crosses the plate!"
+    quarries = pursued(frames, index)
+    if play.bases.runs() > 0
+        and quarries.all(((who, _)) => who != scorer)
+        and quarries.last_where(((_, was_forced)) => not was_forced) is some((who, _)) {
+      expected.add(" {names()[who]} drew the defense away.")
+    }
+
+    expect text == expected
+  }
 }
 
 test "the summary gives each runner's base, and the runs and outs" {

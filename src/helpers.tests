@@ -64,6 +64,16 @@ pub fn dash_from_third(seed: Int) -> (Play, List<Cue>) {
   (Play.new(hit, bases, fielders.random_arms(edit rng)), [at(hit.hang + rng.below(10), 3, :send)])
 }
 
+// A random hit with the bases loaded, where everyone is sent farther and the batter may stop short
+// of first. Runs often score while the fielders go after teammates, whether they're forced or not.
+pub fn free_for_all(seed: Int) -> (Play, List<Cue>) {
+  var rng = random.new(seed)
+  hit = Hit.random(edit rng)
+  var cues = List.filled_by(4, who => at(hit.hang + rng.below(40), who, :send))
+  if rng.chance(0.5) { cues.push(at(rng.below(70), 0, :turn_back)) }
+  (set_up(hit, rng.below(3), [1, 2, 3]), cues)
+}
+
 pub fn film(seed: Int) -> List<Play> {
   (start, cues) = scramble(seed)
   film_of(start, cues)
