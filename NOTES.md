@@ -49,5 +49,9 @@ None.
   base for three quarters of a second with the ball held in the infield.
 - After a third out, the account says "left on base" of everyone who's neither out nor home, and
   names no base.
+- The account says that a teammate "drew the defense away" from a run if the fielders went after
+  them, and not the scorer, in the four seconds before it. It names the last one who wasn't forced at
+  that moment, even if a forced runner came later. The batter on the way to first is forced. If a force
+  then cancels the run, the credit goes too.
 - Enter does what Space does, H what `?` does, and `=` what `+` does. A key with Alt does nothing.
 - The game waits while the terminal is smaller than 80 by 24.

@@ -21,7 +21,7 @@ pub fn story(play: Play, names: Names) -> List<Line> {
   var lines: List<Line> = [Line { tick: 0, text: "{names[0]} hits {play.hit.description()}." }]
   for index, happening in play.log {
     var text = capitalized(unmade_throw(play, happening) else sentence(happening.event, names))
-    if decoy(play.log[..index], happening) is some(who) {
+    if not play.bases.ended_by_force and decoy(play.log[..index], happening) is some(who) {
       text.add(" {names[who]} drew the defense away.")
     }
 
@@ -38,12 +38,14 @@ fn unmade_throw(play: Play, happening: Happening) -> Text? {
   if is_too_late { "{by.title} winds up for a throw that's never made." } else { none }
 }
 
-// If this is a run, the teammate that the fielders went after while it was on its way.
+// If this is a run, the last teammate that the fielders went after while it was on its way. One who
+// was forced at the time had no choice but to run, and so isn't a decoy.
 fn decoy(earlier: [Happening], happening: Happening) -> Origin? {
   :scored(scorer) = happening.event else return none
   recent = earlier.filter(each => each.tick + time_for_last_leg >= happening.tick)
-  quarries = recent.filter_map(each => quarry_of(each.event))
-  if quarries.has(scorer) { none } else { quarries.last() }
+  if recent.any(each => quarry_of(each.event) == scorer) { return none }
+  drawn = recent.last_where(each => quarry_of(each.event) is some(who) and not each.was_forced[who])
+  quarry_of((try drawn).event)
 }
 
 fn quarry_of(event: Event) -> Origin? {

@@ -220,15 +220,25 @@ test "the account has each pickup, catch and throw that was made, in order, and 
 }
 
 // Who gets the credit for Dot's run at tick 200, after the fielders chased these runners.
-fn credited(chases: [(Size, Origin)]) -> Origin? {
-  earlier = chases.map(((tick, who)) => Happening { tick, event: :chased(:first, who) })
-  decoy(earlier, Happening { tick: 200, event: :scored(3) })
+// Everyone is forced before the tick `forced_until`.
+fn credited(chases: [(Size, Origin)], forced_until: Size = 0) -> Origin? {
+  earlier = chases.map(((tick, who)) => {
+    Happening { tick, event: :chased(:first, who), was_forced: [tick < forced_until; 4] }
+  })
+
+  decoy(earlier, Happening { tick: 200, event: :scored(3), was_forced: [false; 4] })
 }
 
 test "a decoy is the last teammate that the fielders went after while the run was on its way" {
   expect credited([]) is none and credited([(119, 0)]) is none
   expect credited([(120, 0)]) == 0 and credited([(130, 0), (150, 1)]) == 1
   expect credited([(130, 3), (150, 1)]) is none
+}
+
+test "a forced teammate is no decoy, and there's none if the fielders went after a forced scorer" {
+  expect credited([(130, 0)], forced_until: 140) is none
+  expect credited([(130, 0), (150, 0)], forced_until: 140) == 0
+  expect credited([(130, 3), (150, 0)], forced_until: 140) is none
 }
 
 // The runners that the fielders went after in the four seconds before the log's entry at `index`,

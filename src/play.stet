@@ -1,4 +1,5 @@
 // One play, from the crack of the bat until the ball is dead.
+import arrays
 import ./bases { Bases, Order, Origin, Status }
 import ./choice { Race, base_to_guard, best_race, race_with, tag_time }
 import ./field { Point, base_point, path_point }
@@ -33,7 +34,8 @@ pub type Event =
   | put_out(Position, Origin, Out)
   | scored(Origin)
 
-pub data Happening { tick: Size, event: Event }
+// `was_forced` says which runners were forced at that moment.
+pub data Happening { tick: Size, event: Event, was_forced: [Bool; 4] }
 
 // What the fielder with the ball is doing.
 pub type Plan = look | wind_up(Throw) | carry(Base) | chase(Origin)
@@ -140,7 +142,8 @@ fn Play.record(edit self, event: Event) {
     }
   }
 
-  @log.push(Happening { tick: @tick, event })
+  was_forced = arrays.map([0, 1, 2, 3], who => @bases.is_forced(who))
+  @log.push(Happening { tick: @tick, event, was_forced })
 }
 
 fn Play.move_runners(edit self) {
