@@ -1,4 +1,4 @@
-import ./bases { Origin }
+import /test/coach { shrewd }
 import ./helpers { at, finish, grounder_to_short, scramble, set_up, single_to_left }
 
 // Doesn't touch a key.
@@ -7,29 +7,6 @@ fn idle(take play: Play) -> Play { finish(play, []) }
 // Sends everyone home on contact.
 fn reckless(take play: Play) -> Play {
   finish(play, List.filled_by(16, index => at(0, index % 4, :send)))
-}
-
-// Waits a second to read the ball, and then takes each base that looks safe.
-fn shrewd(take play: Play) -> Play {
-  while not play.is_over() {
-    if play.tick >= 20 and play.tick % 10 == 0 {
-      for who in reverse 0..4 {
-        if is_worth_sending(play, who) { play.give_order(who, :send) }
-      }
-    }
-
-    play.step()
-  }
-
-  play
-}
-
-fn is_worth_sending(play: Play, who: Origin) -> Bool {
-  var sent = copy play
-  sent.give_order(who, :send)
-  sent.bases != play.bases
-    and idle(sent).bases.outs <= idle(play).bases.outs
-    and play.bases.runner(who).goal != 4
 }
 
 fn played(seed: Int, coach: fn(Play) -> Play) -> Game {
@@ -54,6 +31,7 @@ test "running well wins far more games than standing still or running blindly" {
   shrewd_wins = wins(play => shrewd(play))
 
   // Good running wins about half of all games, so 100 of them give 50, give or take 10.
+  // slow/good_running.stet plays enough of them to hold it to 47.
   expect idle_wins <= 10 and reckless_wins <= 10 and shrewd_wins >= 40
 }
 
