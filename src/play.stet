@@ -1,5 +1,4 @@
 // One play, from the crack of the bat until the ball is dead.
-import arrays
 import ./bases { Bases, Order, Origin, Status }
 import ./choice { Race, base_to_guard, best_race, race_with, tag_time }
 import ./field { Point, base_point, path_point }
@@ -142,7 +141,8 @@ fn Play.record(edit self, event: Event) {
     }
   }
 
-  was_forced = arrays.map([0, 1, 2, 3], who => @bases.is_forced(who))
+  var was_forced = [false; 4]
+  for who in 0..4 { was_forced[who] = @bases.is_forced(who) }
   @log.push(Happening { tick: @tick, event, was_forced })
 }
 
