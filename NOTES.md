@@ -1,7 +1,9 @@
 # Notes
 
 ## Open questions about the spec
-None.
+- Should T also leave out a runner whose next base is the one that a teammate is going back to? Here
+  it doesn't. With runners on first and second, T after a catch sends the one from first, who can
+  take second first. The other is still told to go back, but stops at the teammate and is doubled off.
 
 ## Rules that must always hold
 1. Every runner ends the play safe on a separate base, out or home.
