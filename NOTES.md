@@ -1,9 +1,10 @@
 # Notes
 
 ## Open questions about the spec
-- Should T also leave out a runner whose next base is the one that a teammate is going back to? Here
-  it doesn't. With runners on first and second, T after a catch sends the one from first, who can
-  take second first. The other is still told to go back, but stops at the teammate and is doubled off.
+- Should a speed that's chosen in practice carry back to the game? Here it doesn't, since P returns
+  to the game exactly as it was left. Practice starts at the game's speed.
+- Which base does a teammate need who's holding between two, when T leaves them out too? Here it's the
+  one behind them, since the one ahead is taken, so T sends nobody else to it.
 
 ## Rules that must always hold
 1. Every runner ends the play safe on a separate base, out or home.
@@ -16,6 +17,10 @@
 8. An order to everyone never stops or turns a runner who's on the way to a base that they must
    reach or return to.
 9. A seed deals the same game from one version to the next.
+10. T never sends a runner to or past a base that a teammate ahead needs.
+11. Practice never changes the game, or gives away a hit that's still to come.
+12. The same set-up, with the same orders at the same times, gives the same account in practice as in
+    the game, however often the player went back.
 
 ## Other rules
 - Every inning starts with the two previous batters on base. Runners stay on base between plays.
@@ -24,7 +29,10 @@
 - Every ball is fair and stays in the park. There are no errors, leads, steals or infield fly rule.
 - Forced runners set off by themselves when the ball lands, and runners who left early start back at
   a catch. Either can then be told otherwise.
-- Any T adds a base for a forced runner who has already been sent farther. G and B drop the extras.
+- Any T adds a base for a forced runner who has already been sent farther, unless a teammate needs
+  it. G and B drop the extras.
+- T goes by where each teammate ahead is going once they've had that T themselves. One who owes a
+  tag-up but was sent on by their own key needs the base that they're making for, not the one they owe.
 - The T's of a play are counted whatever keys come between. One that's pressed while the guide is
   open does nothing, and isn't counted.
 - An order to everyone leaves out a runner who has been told to go back to tag up, by the catch or by
@@ -55,5 +63,12 @@
   them, and not the scorer, in the four seconds before it. It names the last one who wasn't forced at
   that moment, even if a forced runner came later. The batter on the way to first is forced. If a force
   then cancels the run, the credit goes too.
+- A play is finished, and can be practiced, from its own account on. P does nothing in the moment
+  between the end of the game's play and its account.
+- Practice opens afresh each time. Its hits follow from the seed, the number of finished plays and the
+  keys pressed since it opened.
+- A step past either end, by `[`, `]`, Left or Right, changes nothing, even if the set-up was edited.
+- A set-up equals the loaded play's only with the very same hit, and the same player on each base.
+- U at 0.00s stays in the try, paused, and forgets the orders given at 0.00s.
 - Enter does what Space does, H what `?` does, and `=` what `+` does. A key with Alt does nothing.
 - The game waits while the terminal is smaller than 80 by 24.
