@@ -1,5 +1,5 @@
 // The state of the interface, and what the player can do to it.
-import ./bases { Bases, Order, Origin }
+import ./bases { Order, Origin }
 import ./game { Game }
 import ./play { Play }
 
@@ -23,8 +23,6 @@ pub type App {
   pub readonly phase: Phase = :ready,
   pub readonly pace: Pace = :normal,
   pub readonly is_reading_guide: Bool = true,
-  // Whether everyone has been sent since this play's ball came down.
-  has_sent_all: Bool = false,
 }
 
 pub fn App.new(seed: Int) -> App {
@@ -59,7 +57,6 @@ pub fn App.proceed(edit self) {
     :dead(_) => @phase = :account
     :account => {
       @game.score(@play)
-      @has_sent_all = false
       @phase = if @game.result is none { :ready } else { :final }
       if @game.result is none { @play = @game.next_play() }
     }
@@ -77,50 +74,8 @@ pub fn App.give_order(edit self, who: Origin, order: Order) {
   if @is_taking_orders() { @play.give_order(who, order) }
 }
 
-// Those who are already making for a base that they must reach or return to keep going, so that
-// calling everyone back on a fly ball doesn't stop the batter. Once the ball is down, the first
-// send is for those who aren't forced, and each further one is for the forced too.
 pub fn App.give_order_to_all(edit self, order: Order) {
-  spec before = (old @play).bases
-
-  // Nobody is stopped or turned on the way to a base that they must reach or return to.
-  claim every who in 0..4 {
-    if is_on_way_to_owed_base(before, who) { is_on_way_to_owed_base(@play.bases, who) }
-  }
-
-  if not @is_taking_orders() { return }
-  is_further_send = order is :send and @has_sent_all
-  if order is :send and @play.bases.flight is :down { @has_sent_all = true }
-
-  for who in 0..4 {
-    invariant every other in 0..4 {
-      if is_on_way_to_owed_base(before, other) { is_on_way_to_owed_base(@play.bases, other) }
-    }
-
-    bases = @play.bases
-    if bases.entries[who].must_tag_up and bases.runner(who).goal == who { continue }
-
-    has_to_run = bases.is_forced(who) and (who == 0 or bases.flight is :down)
-    keeps_going = has_to_run and is_bound_for_next_base(bases, who)
-    if keeps_going and bases.runner(who).goal == who + 1 and not is_further_send { continue }
-    @give_order(who, order)
-
-    // One who had been sent farther gives up only the extra bases.
-    if keeps_going and not is_bound_for_next_base(@play.bases, who) { @give_order(who, :send) }
-  }
-}
-
-// Going by the base where the ball would put the runner out. Under a fly, only the batter has to
-// run.
-spec fn is_on_way_to_owed_base(bases: Bases, who: Origin) -> Bool {
-  base = bases.base_owed(who) else return false
-  goal = bases.runner(who).goal else return false
-  if base == who { goal == base } else { goal >= base and (who == 0 or bases.flight is :down) }
-}
-
-// Whether the runner has been told to go at least one base beyond where they began.
-fn is_bound_for_next_base(bases: Bases, who: Origin) -> Bool {
-  bases.runner(who).goal is some(goal) and goal > who
+  if @is_taking_orders() { @play.give_order_to_all(order) }
 }
 
 // Runs go up on the board when the play is over, since until then a force could cancel them.

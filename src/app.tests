@@ -1,4 +1,5 @@
 import random
+import ./bases { Bases }
 import ./helpers { deep_fly, grounder_to_short, set_up }
 
 // A live play, at this tick.

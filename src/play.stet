@@ -58,6 +58,8 @@ pub type Play {
   // Which way each runner last moved since leaving a base.
   directions: [Int; 4] = [0; 4],
   quiet_ticks: Size = 0,
+  // Whether everyone has been sent since the ball came down.
+  has_sent_all: Bool = false,
 }
 
 pub fn Play.new(hit: Hit, bases: Bases, arms: [Arm; 9]) -> Play {
@@ -82,6 +84,53 @@ pub fn Play.give_order(edit self, who: Origin, order: Order) {
   claim if is_log_true(old @log, old @bases) { is_log_true(@log, @bases) }
 
   if not @is_over() { @bases.give_order(who, order) }
+}
+
+// Those who are already making for a base that they must reach or return to keep going, so that
+// calling everyone back on a fly ball doesn't stop the batter. Once the ball is down, the first
+// send is for those who aren't forced, and each further one is for the forced too.
+pub fn Play.give_order_to_all(edit self, order: Order) {
+  spec before = old @bases
+  claim if is_log_true(old @log, before) { is_log_true(@log, @bases) }
+
+  // Nobody is stopped or turned on the way to a base that they must reach or return to.
+  claim every who in 0..4 {
+    if is_on_way_to_owed_base(before, who) { is_on_way_to_owed_base(@bases, who) }
+  }
+
+  if @is_over() { return }
+  is_further_send = order is :send and @has_sent_all
+  if order is :send and @bases.flight is :down { @has_sent_all = true }
+
+  for who in 0..4 {
+    invariant every other in 0..4 {
+      if is_on_way_to_owed_base(before, other) { is_on_way_to_owed_base(@bases, other) }
+    }
+
+    bases = @bases
+    if bases.entries[who].must_tag_up and bases.runner(who).goal == who { continue }
+
+    has_to_run = bases.is_forced(who) and (who == 0 or bases.flight is :down)
+    keeps_going = has_to_run and is_bound_for_next_base(bases, who)
+    if keeps_going and bases.runner(who).goal == who + 1 and not is_further_send { continue }
+    @give_order(who, order)
+
+    // One who had been sent farther gives up only the extra bases.
+    if keeps_going and not is_bound_for_next_base(@bases, who) { @give_order(who, :send) }
+  }
+}
+
+// Going by the base where the ball would put the runner out. Under a fly, only the batter has to
+// run.
+spec fn is_on_way_to_owed_base(bases: Bases, who: Origin) -> Bool {
+  base = bases.base_owed(who) else return false
+  goal = bases.runner(who).goal else return false
+  if base == who { goal == base } else { goal >= base and (who == 0 or bases.flight is :down) }
+}
+
+// Whether the runner has been told to go at least one base beyond where they began.
+fn is_bound_for_next_base(bases: Bases, who: Origin) -> Bool {
+  bases.runner(who).goal is some(goal) and goal > who
 }
 
 pub fn Play.ball_point(self) -> Point {
