@@ -96,6 +96,24 @@ test "a runner who owes a tag-up but was sent on or held takes orders with every
   expect app.goals()[1] == goal
 }
 
+test "T sends any number of runners home, but nobody to a base that's taken" {
+  var app = playing(set_up(deep_fly, 0, [1, 2, 3]), 0)
+  for _ in 0..2 { app.give_order(1, :send) }
+  app.give_order_to_all(:send)
+  expect app.goals() == [1, 3, 3, 4]  // Home is past third, where the runner from second is going.
+  app.give_order_to_all(:send)
+  expect app.goals() == [1, 4, 4, 4]
+}
+
+test "T leaves the base behind to a teammate who's holding, and can't be sent on" {
+  var app = playing(set_up(deep_fly, 0, [1, 2, 3]), 80)
+  for who in 2..4 { app.give_order(who, :send) }
+  while app.play.bases.flight is :in_air { app.tick() }
+  app.give_order(2, :hold)
+  app.give_order_to_all(:send)
+  expect app.goals()[1..] == [1, none, 3]
+}
+
 // Whether the runner has to reach a base or return to one, and has been told to.
 fn is_doing_as_required(bases: Bases, who: Origin) -> Bool {
   goal = bases.runner(who).goal else return false
@@ -112,6 +130,23 @@ fn goal_after(play: Play, who: Origin, order: Order, is_further_send: Bool) -> I
   if play.bases.entries[who].must_tag_up { return before }
   if order is :send and (is_further_send or before != who + 1) { return own }
   who + 1
+}
+
+// The same for all four. T takes the lead runner first, and stops short of each teammate's base.
+fn goals_after(play: Play, order: Order, is_further_send: Bool) -> List<Int?> {
+  var goals = List<Int?>(), first_taken = 5
+  for who in reverse 0..4 {
+    runner = play.bases.runner(who)
+    wanted = goal_after(play, who, order, is_further_send)
+    is_left_out = order is :send and wanted is some(base) and base >= first_taken
+    goal = if is_left_out { runner.goal } else { wanted }
+    goals.insert(0, goal)
+
+    needed = goal else runner.spot / 9000
+    if play.bases.is_running(who) and needed != 4 { first_taken = min(first_taken, needed) }
+  }
+
+  goals
 }
 
 test "all through a game, each order to everyone sends each runner where README.md says" (
@@ -132,7 +167,7 @@ test "all through a game, each order to everyone sends each runner where README.
         }
 
         expected = if is_heard {
-          [0, 1, 2, 3].map(who => goal_after(app.play, who, order, sends_since_landing > 1))
+          goals_after(app.play, order, sends_since_landing > 1)
         } else {
           app.goals()
         }

@@ -50,6 +50,7 @@ fn key_table() {
   ui.text(
     "T, G and B leave out the batter going to first, forced runners and anyone going back to tag up. Once the ball is down, T again sends the forced too."
   )
+  ui.label("T sends nobody to or past a base that a teammate ahead needs, except home.")
 }
 
 fn key_row(title: Str, key: fn(Keys) -> Char, help: Str) {

@@ -88,7 +88,8 @@ pub fn Play.give_order(edit self, who: Origin, order: Order) {
 
 // Those who are already making for a base that they must reach or return to keep going, so that
 // calling everyone back on a fly ball doesn't stop the batter. Once the ball is down, the first
-// send is for those who aren't forced, and each further one is for the forced too.
+// send is for those who aren't forced, and each further one is for the forced too. The lead runner
+// goes first, so that a send can leave out anyone who would run into a teammate.
 pub fn Play.give_order_to_all(edit self, order: Order) {
   spec before = old @bases
   claim if is_log_true(old @log, before) { is_log_true(@log, @bases) }
@@ -102,7 +103,7 @@ pub fn Play.give_order_to_all(edit self, order: Order) {
   is_further_send = order is :send and @has_sent_all
   if order is :send and @bases.flight is :down { @has_sent_all = true }
 
-  for who in 0..4 {
+  for who in reverse 0..4 {
     invariant every other in 0..4 {
       if is_on_way_to_owed_base(before, other) { is_on_way_to_owed_base(@bases, other) }
     }
@@ -113,6 +114,7 @@ pub fn Play.give_order_to_all(edit self, order: Order) {
     has_to_run = bases.is_forced(who) and (who == 0 or bases.flight is :down)
     keeps_going = has_to_run and is_bound_for_next_base(bases, who)
     if keeps_going and bases.runner(who).goal == who + 1 and not is_further_send { continue }
+    if order is :send and would_crowd_teammate(bases, who) { continue }
     @give_order(who, order)
 
     // One who had been sent farther gives up only the extra bases.
@@ -131,6 +133,20 @@ spec fn is_on_way_to_owed_base(bases: Bases, who: Origin) -> Bool {
 // Whether the runner has been told to go at least one base beyond where they began.
 fn is_bound_for_next_base(bases: Bases, who: Origin) -> Bool {
   bases.runner(who).goal is some(goal) and goal > who
+}
+
+// Whether a send would take the runner to or past a base that a teammate ahead needs. One who's
+// still holding between bases couldn't be sent on, and so needs the base behind. Home has room for
+// all.
+fn would_crowd_teammate(bases: Bases, who: Origin) -> Bool {
+  for ahead in who + 1..4 {
+    needed = bases.runner(ahead).goal else bases.runner(ahead).last_base()
+    if bases.is_running(ahead) and needed < 4 and needed <= bases.runner(who).goal_if_sent() {
+      return true
+    }
+  }
+
+  false
 }
 
 pub fn Play.ball_point(self) -> Point {

@@ -40,10 +40,12 @@ pub fn Runner.heading(self) -> Base {
   if is_advancing { @next_base() } else { @last_base() }
 }
 
-// Heads for the next base, or for one more if the runner is already on the way.
-pub fn Runner.send(edit self) {
-  @goal = if @goal is some(goal) and goal >= @next_base() { min(goal + 1, 4) } else { @next_base() }
+// The next base, or one more if the runner is already on the way.
+pub fn Runner.goal_if_sent(self) -> Base {
+  if @goal is some(goal) and goal >= @next_base() { min(goal + 1, 4) } else { @next_base() }
 }
+
+pub fn Runner.send(edit self) { @goal = @goal_if_sent() }
 
 // Calls off any extra bases. If there are none, the runner pulls up.
 pub fn Runner.hold(edit self) {

@@ -180,6 +180,9 @@ test "the guide says whom the keys for everyone leave out" {
     "T, G and B leave out the batter going to first, forced runners and anyone going back to tag up."
   )
   expect words.contains("Once the ball is down, T again sends the forced too.")
+  expect words.contains(
+    "T sends nobody to or past a base that a teammate ahead needs, except home."
+  )
 }
 
 test "an account that's too long for the screen scrolls" {
@@ -427,4 +430,31 @@ test "nobody gets the credit for a run that's canceled" {
     "Ruiz is home, but a force for the third out cancels the run. Okafor is out. Tanaka is out. Novak is left on base. No runs, side retired."
   )
   expect not told.contains("drew the defense away")
+}
+
+const one_t_at_four =
+  "Ruiz is safe at third. Okafor is safe at second. Tanaka is safe at first. No runs, nobody out."
+
+test "T doesn't send the batter to the base that a forced teammate is making for, but it counts" {
+  (keys, ending) = each(
+    ("t", one_t_at_four),
+    ("tt", "Ruiz is home. Okafor is safe at third. Tanaka is safe at second. 1 run, nobody out."),
+  )
+  var rig = Rig.new(18)
+  rig.run_until(4s)
+  _ = rig.press(keys)
+  expect rig.read_account().contains(ending)
+}
+
+test "T doesn't send a runner to the base that a teammate is going back to, though their key does" {
+  (key, ending) = each(
+    ("t", "Ruiz is safe at second. Okafor is safe at first. Tanaka is out. No runs, one out."),
+    ("w", "Ruiz left early, and is doubled off second"),
+  )
+  var rig = Rig.new(1)
+  rig.run_until(500ms)
+  _ = rig.press("e")
+  rig.run_until(3500ms)
+  _ = rig.press(key)
+  expect rig.read_account().contains(ending)
 }
