@@ -1,7 +1,10 @@
 // The state of the interface, and what the player can do to it.
+import arrays
+import ./account { Names }
 import ./bases { Order, Origin }
-import ./game { Game }
+import ./game { Game, Player }
 import ./play { Play }
+import ./practice { Finished, Practice }
 
 // `dead` counts the ticks for which the end of a play has been on the screen.
 pub type Phase = ready | live | paused | dead(Size) | account | final
@@ -15,20 +18,35 @@ pub table Pace | tick: Duration {
 
 const ticks_to_linger = 18
 
+// Where the player left the game to practice.
+data Bookmark { play: Play, phase: Phase, pace: Pace }
+
 pub type App {
   seed: Int,
-  // The game as it stood before `play`, which is scored once its account has been read.
+  // The game as it stood before its play, which is scored once the account has been read.
   pub readonly game: Game,
+  finished: List<Finished> = [],
+  // The play on the screen. In practice it's a try, and the phase is `ready` at the set-up.
   pub readonly play: Play,
   pub readonly phase: Phase = :ready,
   pub readonly pace: Pace = :normal,
   pub readonly is_reading_guide: Bool = true,
+  pub readonly practice: Practice? = none,
+  bookmark: Bookmark? = none,
 }
+  claim (@practice is none) == (@bookmark is none)
 
 pub fn App.new(seed: Int) -> App {
   var game = Game.new(seed)
   play = game.next_play()
   App { seed, game, play }
+}
+
+// The batter of the play on the screen, and then whoever began it on first, second and third.
+pub fn App.players(self) -> [Player?; 4] { @practice?.setup.players() else @game.players() }
+
+pub fn App.names(self) -> Names {
+  arrays.map(@players(), player => Text(player?.title else ""))
 }
 
 pub fn App.is_moving(self) -> Bool { not @is_reading_guide and @phase is :live | :dead(_) }
@@ -44,7 +62,14 @@ pub fn App.tick(edit self) {
     @phase = if ticks < ticks_to_linger { :dead(ticks + 1) } else { :account }
   } else if @phase is :live {
     @play.step()
-    if @play.is_over() { @phase = :dead(0) }
+    if @play.is_over() { @finish_play() }
+  }
+}
+
+fn App.finish_play(edit self) {
+  @phase = :dead(0)
+  if @practice is none {
+    @finished.push(Finished { setup: @game.setup(@play.hit), ending: @play.bases })
   }
 }
 
@@ -55,6 +80,7 @@ pub fn App.proceed(edit self) {
     :ready | :paused => @phase = :live
     :live => @phase = :paused
     :dead(_) => @phase = :account
+    :account if @practice is not none => @show_setup()
     :account => {
       @game.score(@play)
       @phase = if @game.result is none { :ready } else { :final }
@@ -62,6 +88,28 @@ pub fn App.proceed(edit self) {
     }
     :final => self = App { ..App.new(@seed +% 1), pace: @pace, is_reading_guide: false }
   }
+}
+
+pub fn App.can_toggle_practice(self) -> Bool {
+  not @is_reading_guide and (@practice is not none or @phase is :ready | :account | :final)
+}
+
+// What P does.
+pub fn App.toggle_practice(edit self) {
+  if not @can_toggle_practice() { return }
+  if @bookmark is some(Bookmark { play, phase, pace }) {
+    self = App { ..self, play, phase, pace, practice: none, bookmark: none }
+  } else {
+    @bookmark = Bookmark { play: @play, phase: @phase, pace: @pace }
+    @practice = Practice.new(@seed, @game, @finished)
+    @show_setup()
+  }
+}
+
+fn App.show_setup(edit self) {
+  edit practice = @practice else panic("only practice has a set-up")
+  @play = practice.setup.start()
+  @phase = :ready
 }
 
 pub fn App.change_pace(edit self, steps: Int) {
@@ -80,5 +128,7 @@ pub fn App.give_order_to_all(edit self, order: Order) {
 
 // Runs go up on the board when the play is over, since until then a force could cancel them.
 pub fn App.runs(self) -> Size {
+  require @practice is none
+
   if @phase is :dead(_) | :account { @game.runs + @play.bases.runs() } else { @game.runs }
 }

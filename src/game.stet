@@ -1,6 +1,5 @@
 // A game: the last three innings, in which the player has a lead to overcome.
 import random { Rng }
-import ./account { Names }
 import ./bases { Bases, Outs }
 import ./fielders { Arm, Position }
 import ./hit { Hit }
@@ -24,6 +23,18 @@ pub table Player | title: Str | speed: Speed {
   haddad         | "Haddad"   | 124
   kim            | "Kim"      | 133
   walsh          | "Walsh"    | 138
+}
+
+// All that decides how a play goes, apart from the orders.
+pub data Setup { batter: Player, on_base: [Player?; 3], outs: Outs, arms: [Arm; 9], hit: Hit }
+
+pub fn Setup.players(self) -> [Player?; 4] { [@batter, @on_base[0], @on_base[1], @on_base[2]] }
+
+// The play as the ball leaves the bat.
+pub fn Setup.start(self) -> Play {
+  [first, second, third] = @on_base
+  bases = Bases.new(@outs, @batter.speed, [first?.speed, second?.speed, third?.speed])
+  Play.new(@hit, bases, @arms)
 }
 
 pub type Game {
@@ -75,10 +86,9 @@ spec fn has_previous_batters_on(on_base: [Player?; 3], batter: Player) -> Bool {
 // The batter, and then whoever is on first, second and third.
 pub fn Game.players(self) -> [Player?; 4] { [@batter, @on_base[0], @on_base[1], @on_base[2]] }
 
-pub fn Game.names(self) -> Names {
-  var names: Names = ["", "", "", ""]
-  for who, player in @players() { names[who] = player?.title else "" }
-  names
+// The coming play's situation, with this hit.
+pub fn Game.setup(self, hit: Hit) -> Setup {
+  Setup { batter: @batter, on_base: @on_base, outs: @outs, arms: @arms, hit }
 }
 
 pub fn Game.next_play(edit self) -> Play {
@@ -97,9 +107,8 @@ pub fn Game.next_play(edit self) -> Play {
   claim every position: Position { result.defense.arm(position) == @arms[Int(position)] }
   claim identical(self, Game { ..old self, hit_rng: @hit_rng })
 
-  [first, second, third] = @on_base
-  bases = Bases.new(@outs, @batter.speed, [first?.speed, second?.speed, third?.speed])
-  Play.new(Hit.random(edit @hit_rng), bases, @arms)
+  hit = Hit.random(edit @hit_rng)
+  @setup(hit).start()
 }
 
 // Takes in the result of the play that `next_play` last returned.

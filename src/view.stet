@@ -9,6 +9,7 @@ import ./game { visitors_runs }
 import ./guide
 import ./park
 import ./play { Play }
+import ./practice { Practice }
 
 const min_columns = 80
 const min_rows = 24
@@ -37,7 +38,7 @@ fn show_game(edit app: App) {
   match app.phase {
     _ if app.is_reading_guide => guide.show()
     :ready | :live | :paused | :dead(_) => field_screen(app)
-    :account => account_screen(app.play, app.game.names())
+    :account => account_screen(app.play, app.names())
     :final => final_screen(app)
   }
 
@@ -50,6 +51,7 @@ fn handle_key(edit app: App, key: tui.Key) -> Bool {
   match key {
     :char(' ') | :enter => app.proceed()
     :char('?' | 'h' | 'H') => app.toggle_guide()
+    :char('p' | 'P') => app.toggle_practice()
     :char('-') => app.change_pace(-1)
     :char('+' | '=') => app.change_pace(1)
     :char(letter) => {
@@ -68,21 +70,27 @@ fn scoreboard(app: App) {
   outs = app.play.bases.outs
   ui.row(style: Style { reverse: true }, () => {
     ui.label(" Everybody Keep Running", style: bold, width: :fill)
-    ui.label("Visitors {visitors_runs}  You {app.runs()}", style: bold)
-    ui.label(
-      "   Bottom of the {app.game.inning}th   Outs {"●".repeat(outs)}{"○".repeat(3 - outs)} "
-    )
+    if app.practice is none {
+      ui.label("Visitors {visitors_runs}  You {app.runs()}", style: bold)
+      ui.label("   Bottom of the {app.game.inning}th")
+    } else {
+      ui.label("Practice", style: bold)
+      if app.phase is not :ready { ui.label("   Clock {account.seconds(app.play.tick)}") }
+    }
+
+    ui.label("   Outs {"●".repeat(outs)}{"○".repeat(3 - outs)} ")
   })
 }
 
 fn field_screen(app: App) {
   ui.row(height: :fill, () => {
     ui.canvas((edit frame) => park.draw(edit frame, app.play))
-    cards.show(app.play, app.game.players())
+    cards.show(app.play, app.players())
   })
 
   ui.column(height: :fixed(2), padding: (1, 0), () => {
-    names = app.game.names()
+    names = app.names()
+    if app.phase is :ready and app.practice is some(practice) { return setup_lines(practice) }
     if app.phase is :ready {
       return ui.label("{names[0]} steps up to the plate.", style: bold)
     }
@@ -91,6 +99,14 @@ fn field_screen(app: App) {
       ui.label(line.text, style: tone_style(line.tone))
     }
   })
+}
+
+fn setup_lines(practice: Practice) {
+  setup = practice.setup
+  ui.label(
+    "{setup.batter.title} is up with {account.outs_phrase(setup.outs)}: {setup.hit.description()}.",
+    style: bold,
+  )
 }
 
 table tone_style(tone: Tone) -> Style {
@@ -135,19 +151,27 @@ fn footer(app: App) {
     _ if app.is_reading_guide => "play ball"
     :ready => "swing"
     :live => "pause"
+    // Practice has more keys to fit on the line.
+    :paused if app.practice is not none => "resume"
+    :account if app.practice is not none => "go on (↑↓ scroll)"
     :paused => "resume (orders still work)"
     :dead(_) => "read the account"
     :account => "go on (arrows scroll)"
     :final => "play again"
   }
 
+  var keys: List<(Str, Text)> = [("Space", action)]
+  if app.can_toggle_practice() {
+    keys.push(("P", if app.practice is none { "practice" } else { "game" }))
+  }
+
+  keys += [("- +", "{app.pace.name} speed"), ("?", "guide"), ("Esc", "quit")]
+  key_line(keys)
+}
+
+fn key_line(keys: [(Str, Text)]) {
   var runs = List<Run>()
-  for (key, help) in [
-    ("Space", action),
-    ("- +", "{app.pace.name} speed"[..]),
-    ("?", "guide"),
-    ("Esc", "quit"),
-  ] {
+  for (key, help) in keys {
     runs.push(Run { text: " {key}", style: Style { color: :cyan, bold: true } })
     runs.push(Run { text: " {help} " })
   }

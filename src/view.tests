@@ -293,7 +293,7 @@ test "the latest of the story is under the park, and the account has all of it, 
   var rig = Rig.new(each(0..4))
   _ = rig.press(" t")
   while rig.app.phase is :live { rig.app.tick() }
-  lines = account.story(rig.app.play, rig.app.game.names())
+  lines = account.story(rig.app.play, rig.app.names())
 
   // The end of the play stays in view for a moment.
   rig.wait(10)
@@ -328,11 +328,16 @@ fn Rig.run_until(edit self, time: Duration) {
   while @app.play.tick < time.ms() / 50 { @app.tick() }
 }
 
-// Lets the play finish, and returns the words of its account as one line. Then goes on to the next.
-fn Rig.read_account(edit self) -> Text {
+// Lets the play finish, and returns the words of its account as one line.
+fn Rig.finish_play(edit self) -> Text {
   @run_until(0s)
   while @app.is_moving() { @app.tick() }
-  words = @press("").replace("│", " ").words().list().join(" ")
+  @press("").replace("│", " ").words().list().join(" ")
+}
+
+// The same, and then goes on to the next play.
+fn Rig.read_account(edit self) -> Text {
+  words = @finish_play()
   _ = @press(" ")
   words
 }
@@ -378,7 +383,7 @@ fn Rig.pause_at_landing(edit self) {
 // What each runner's card says that they're doing, lead runner first.
 fn Rig.cards_after(edit self, keys: Str) -> List<Text> {
   rows = @press(keys).lines().map(row => Text(row))
-  names = @app.game.names().reversed().filter(name => not name.is_empty())
+  names = @app.names().reversed().filter(name => not name.is_empty())
   names.map(name => {
     row = rows.find_where(row => row.contains("  {name}")) else panic("{name} has no card")
     status = rows[row + 1].split_text("    ").last() else panic("the card is blank")
@@ -457,4 +462,64 @@ test "T doesn't send a runner to the base that a teammate is going back to, thou
   rig.run_until(3500ms)
   _ = rig.press(key)
   expect rig.read_account().contains(ending)
+}
+
+// The set-up of the game's first play, which has just ended with no orders given.
+fn practicing_first_play(seed: Int) -> Rig {
+  var rig = Rig.new(seed)
+  _ = rig.finish_play()
+  _ = rig.press("p")
+  rig
+}
+
+const tagged_up_from_third = "Ruiz is home. Okafor is safe at first. Tanaka is out. 1 run, one out."
+
+test "a play can be tried again, and the game goes on from how it really went" {
+  var rig = Rig.new(0)
+  _ = rig.finish_play()
+  own_account = rig.press("")
+  setup = rig.press(each("p", "P"))
+  expect setup.contains("Tanaka is up with nobody out: a deep drive to right field.")
+  expect setup.lines()[0].words().list().join(" ") == "Everybody Keep Running Practice Outs ○○○"
+
+  rig.run_until(2700ms)
+  expect rig.press("r").contains("Clock 2.70s")
+  expect rig.finish_play().contains(tagged_up_from_third)
+  if each(true, false) { expect rig.press(" ") == setup }
+  expect rig.press("p") == own_account
+
+  expect rig.press(" ").contains(board(0, 7, 1))
+  expect rig.app.names() == ["Boone", "Okafor", "", "Ruiz"]
+  expect rig.press(" ").contains("Boone hits a blooper to center field.")
+}
+
+test "between plays, practice opens on the last one, and not on the coming one" {
+  var rig = practicing_first_play(0)
+  setup = rig.press("")
+  expect rig.press("p ").contains("Boone steps up") and rig.press("p") == setup
+}
+
+test "before the first swing, practice has the coming situation and a hit of its own" {
+  var rig = Rig.new(3)
+  coming = rig.app.play.hit
+  expect rig.press("p").contains("Tanaka is up with nobody out")
+  expect rig.app.names() == ["Tanaka", "Okafor", "", "Ruiz"] and rig.app.play.hit != coming
+}
+
+test "P does nothing from the game's swing until its account" {
+  var rig = swung()
+  match each(app.Phase.live, app.Phase.paused, app.Phase.dead(0)) {
+    :paused => _ = rig.press(" ")
+    :dead(_) => while rig.app.phase is :live { rig.app.tick() }
+    else => {}
+  }
+
+  screen = rig.press("")
+  expect rig.press("p") == screen and not screen.contains("practice")
+}
+
+test "practice starts at the game's speed, and leaves it as it was" {
+  var rig = Rig.new(0)
+  expect rig.press("+p").contains("full speed") and rig.press("--").contains("slow speed")
+  expect rig.press("p").contains("full speed")
 }
