@@ -3,7 +3,7 @@ import arrays
 import ./account { Names }
 import ./bases { Order, Origin }
 import ./game { Game, Player }
-import ./play { Play }
+import ./play { Move, Play }
 import ./practice { Finished, Practice }
 
 // `dead` counts the ticks for which the end of a play has been on the screen.
@@ -57,11 +57,16 @@ pub fn App.toggle_guide(edit self) {
   if @phase is :live { @phase = :paused }
 }
 
+fn App.make(edit self, move: Move) {
+  @play.make(move)
+  if edit @practice is some(practice) { practice.record(move) }
+}
+
 pub fn App.tick(edit self) {
   if @phase is :dead(ticks) {
     @phase = if ticks < ticks_to_linger { :dead(ticks + 1) } else { :account }
   } else if @phase is :live {
-    @play.step()
+    @make(:step)
     if @play.is_over() { @finish_play() }
   }
 }
@@ -108,8 +113,20 @@ pub fn App.toggle_practice(edit self) {
 
 fn App.show_setup(edit self) {
   edit practice = @practice else panic("only practice has a set-up")
-  @play = practice.setup.start()
+  @play = practice.begin_try()
   @phase = :ready
+}
+
+pub fn App.can_go_back(self) -> Bool {
+  not @is_reading_guide and @practice is not none and @phase is not :ready
+}
+
+// What U does.
+pub fn App.go_back(edit self) {
+  if @can_go_back() and edit @practice is some(practice) {
+    @play = practice.go_back(@play.tick)
+    @phase = :paused
+  }
 }
 
 pub fn App.change_pace(edit self, steps: Int) {
@@ -119,11 +136,11 @@ pub fn App.change_pace(edit self, steps: Int) {
 fn App.is_taking_orders(self) -> Bool { @phase is :live | :paused and not @is_reading_guide }
 
 pub fn App.give_order(edit self, who: Origin, order: Order) {
-  if @is_taking_orders() { @play.give_order(who, order) }
+  if @is_taking_orders() { @make(:order(who, order)) }
 }
 
 pub fn App.give_order_to_all(edit self, order: Order) {
-  if @is_taking_orders() { @play.give_order_to_all(order) }
+  if @is_taking_orders() { @make(:order_to_all(order)) }
 }
 
 // Runs go up on the board when the play is over, since until then a force could cancel them.

@@ -181,3 +181,68 @@ test "all through a game, each order to everyone sends each runner where README.
     }
   }
 }
+
+fn App.run_to_account(edit self) {
+  if @phase is :ready | :paused { @proceed() }
+  while @is_moving() { @tick() }
+}
+
+// An order to one runner, or with none to everyone.
+data Given { tick: Int, who: Origin?, order: Order }
+
+fn App.give(edit self, given: Given) {
+  if given.who is some(who) {
+    @give_order(who, given.order)
+  } else {
+    @give_order_to_all(given.order)
+  }
+}
+
+test "a try ends as the game would with the orders that stand, however often it went back" (
+  seed: Int,
+) {
+  var in_game = App.new(seed), rng = random.new(seed)
+  in_game.toggle_guide()
+  for _ in 0..rng.below(6) {
+    in_game.run_to_account()
+    in_game.proceed()
+  }
+
+  if in_game.phase is :final { return }
+  var app = copy in_game, standing = List<Given>()
+  app.run_to_account()
+  app.toggle_practice()
+  app.proceed()
+  for _ in 0..80 {
+    now = app.play.tick
+    match rng.below(8) {
+      0 => {
+        app.go_back()
+        expect app.phase is :paused and app.play.tick == max(now - 20, 0)
+        standing.retain(given => given.tick < app.play.tick)
+      }
+      1 | 2 => if app.phase is :live | :paused {
+        who: Origin? = if rng.chance(0.5) { rng.below(4) } else { none }
+        given = Given { tick: now, who, order: Order.all[rng.below(3)] }
+        standing.push(given)
+        app.give(given)
+      }
+      else => {
+        if app.phase is :paused { app.proceed() }
+        for _ in 0..rng.below(20) { app.tick() }
+      }
+    }
+  }
+
+  app.run_to_account()
+  in_game.proceed()
+  while in_game.is_moving() {
+    for given in standing {
+      if given.tick == in_game.play.tick { in_game.give(given) }
+    }
+
+    in_game.tick()
+  }
+
+  expect app.play == in_game.play and app.names() == in_game.names()
+}

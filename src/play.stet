@@ -46,6 +46,9 @@ pub data Toss { throw: Throw, from: Point, released: Size }
 
 pub type Ball = batted(Pickup) | held(Grip) | thrown(Toss)
 
+// Everything that can be done to a play.
+pub type Move = step | order(Origin, Order) | order_to_all(Order)
+
 pub type Play {
   pub readonly hit: Hit,
   pub readonly bases: Bases,
@@ -78,6 +81,14 @@ pub fn Play.is_over(self) -> Bool {
 
   can_anyone_run = @bases.outs < 3 and [0, 1, 2, 3].any(who => @bases.is_running(who))
   @bases.is_settled() and (not can_anyone_run or @quiet_ticks >= time_to_call_time)
+}
+
+pub fn Play.make(edit self, move: Move) {
+  match move {
+    :step => @step()
+    :order(who, order) => @give_order(who, order)
+    :order_to_all(order) => @give_order_to_all(order)
+  }
 }
 
 pub fn Play.give_order(edit self, who: Origin, order: Order) {

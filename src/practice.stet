@@ -3,15 +3,42 @@ import random
 import ./bases { Bases }
 import ./game { Game, Setup }
 import ./hit { Hit }
+import ./play { Move, Play }
+import ./runner { ticks_per_second }
 
 // A play of the game, and how it ended.
 pub data Finished { setup: Setup, ending: Bases }
 
-pub type Practice { pub readonly setup: Setup }
+pub type Practice {
+  pub readonly setup: Setup,
+  // What has been done in this try, and not taken back.
+  moves: List<Move> = [],
+}
 
 // Opens on the last finished play, or else on the situation of the coming one.
 pub fn Practice.new(seed: Int, game: Game, finished: [Finished]) -> Practice {
   // The game's own generators are never drawn from, so its hits are neither used up nor shown.
   var rng = random.stream(seed, 2 + finished.size)
   Practice { setup: finished.last()?.setup else game.setup(Hit.random(edit rng)) }
+}
+
+pub fn Practice.begin_try(edit self) -> Play {
+  @moves.clear()
+  @setup.start()
+}
+
+pub fn Practice.record(edit self, move: Move) { @moves.push(move) }
+
+// Returns the try as it stood a second before the tick `now`, or else at its start. The replay
+// stops as soon as its clock gets there, and so leaves out the orders that were given at that
+// moment.
+pub fn Practice.go_back(edit self, now: Size) -> Play {
+  var play = @setup.start(), kept = 0
+  while play.tick < now - ticks_per_second {
+    play.make(@moves[kept])
+    kept += 1
+  }
+
+  @moves.truncate(kept)
+  play
 }

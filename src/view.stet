@@ -52,6 +52,7 @@ fn handle_key(edit app: App, key: tui.Key) -> Bool {
     :char(' ') | :enter => app.proceed()
     :char('?' | 'h' | 'H') => app.toggle_guide()
     :char('p' | 'P') => app.toggle_practice()
+    :char('u' | 'U') => app.go_back()
     :char('-') => app.change_pace(-1)
     :char('+' | '=') => app.change_pace(1)
     :char(letter) => {
@@ -161,6 +162,7 @@ fn footer(app: App) {
   }
 
   var keys: List<(Str, Text)> = [("Space", action)]
+  if app.can_go_back() { keys.push(("U", "rewind")) }
   if app.can_toggle_practice() {
     keys.push(("P", if app.practice is none { "practice" } else { "game" }))
   }

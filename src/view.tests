@@ -523,3 +523,70 @@ test "practice starts at the game's speed, and leaves it as it was" {
   expect rig.press("+p").contains("full speed") and rig.press("--").contains("slow speed")
   expect rig.press("p").contains("full speed")
 }
+
+test "U goes back a second and pauses, and forgets an order that was given at that moment" {
+  var straight = practicing_first_play(0)
+  straight.run_until(2700ms)
+  _ = straight.press("r")
+  told = straight.finish_play()
+
+  var rig = practicing_first_play(0)
+  rig.run_until(2s)
+  _ = rig.press("r")
+  rig.run_until(3s)
+  expect rig.press(each(" u", "U")).contains("Clock 2.00s   Outs ○○○")
+  expect rig.app.phase is :paused and rig.app.play.bases.flight is :in_air
+  expect rig.cards_after("")[0] == "On third"
+
+  _ = rig.press(" ")
+  rig.run_until(2700ms)
+  _ = rig.press("r")
+  expect rig.finish_play() == told
+  expect told.contains(tagged_up_from_third) and not told.contains("turns around")
+
+  end = rig.app.play.tick
+  expect rig.press("u").contains("Clock {account.seconds(end - 20)}") and rig.app.phase is :paused
+  expect rig.press("u".repeat(end / 20 + 2)).contains("Clock 0.00s") and rig.app.phase is :paused
+}
+
+test "an order from before the moment that U goes back to stands" {
+  var rig = practicing_first_play(0)
+  rig.run_until(1950ms)
+  _ = rig.press("r")
+  rig.run_until(3s)
+  expect rig.cards_after("u")[0] == "Going home"
+}
+
+test "U at the very start forgets the orders that were given there" {
+  var rig = practicing_first_play(0)
+  expect rig.cards_after(" r")[0] == "Going home" and rig.cards_after("u")[0] == "On third"
+}
+
+test "a T that U takes back isn't counted, and an earlier one still is" {
+  var rig = practicing_first_play(18)
+  rig.run_until(4s)
+  _ = rig.press("t")
+  rig.run_until(4500ms)
+  _ = rig.press("u ")
+  rig.run_until(4s)
+  _ = rig.press("t")
+  expect rig.finish_play().contains(one_t_at_four)
+
+  while rig.app.play.tick >= 101 { _ = rig.press("u") }
+  expect rig.cards_after("t")[0] == "Going home"
+}
+
+test "U does nothing in the game, or at the set-up" {
+  var rig = Rig.new(0)
+  for keys in ["", " ", " ", " "] {
+    screen = rig.press(keys)
+    expect rig.press("u") == screen and not screen.contains("rewind")
+    rig.wait(30)
+  }
+
+  _ = rig.finish_play()
+  for keys in ["", "p"] {
+    screen = rig.press(keys)
+    expect rig.press("u") == screen and not screen.contains("rewind")
+  }
+}
