@@ -1,5 +1,5 @@
 // Puts a play into words.
-import ./bases { Origin }
+import ./bases { Bases, Origin }
 import ./choice { Race }
 import ./field { base_name, to_base }
 import ./fielders { Position, Throw }
@@ -74,10 +74,15 @@ pub fn summary(play: Play, names: Names) -> Text {
     })
   }
 
-  runs = play.bases.runs()
-  scored = if runs == 0 { "No runs" } else { runs.with_noun("run", "runs") }
-  sentences.push("{scored}, {outs_phrase(play.bases.outs)}.")
+  sentences.push(outcome(play.bases))
   sentences.join(" ")
+}
+
+// Such as "1 run, one out."
+pub fn outcome(ending: Bases) -> Text {
+  runs = ending.runs()
+  scored = if runs == 0 { "No runs" } else { runs.with_noun("run", "runs") }
+  "{scored}, {outs_phrase(ending.outs)}."
 }
 
 pub table outs_phrase(outs: bases.Outs) -> Str {

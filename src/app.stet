@@ -4,7 +4,7 @@ import ./account { Names }
 import ./bases { Order, Origin }
 import ./game { Game, Player }
 import ./play { Move, Play }
-import ./practice { Finished, Practice }
+import ./practice { Change, Finished, Practice }
 
 // `dead` counts the ticks for which the end of a play has been on the screen.
 pub type Phase = ready | live | paused | dead(Size) | account | final
@@ -115,6 +115,17 @@ fn App.show_setup(edit self) {
   edit practice = @practice else panic("only practice has a set-up")
   @play = practice.begin_try()
   @phase = :ready
+}
+
+pub fn App.is_setting_up(self) -> Bool {
+  not @is_reading_guide and @practice is not none and @phase is :ready
+}
+
+pub fn App.change_setup(edit self, change: Change) {
+  if @is_setting_up() and edit @practice is some(practice) {
+    practice.change(change)
+    @show_setup()
+  }
 }
 
 pub fn App.can_go_back(self) -> Bool {

@@ -9,17 +9,39 @@ import ./runner { ticks_per_second }
 // A play of the game, and how it ended.
 pub data Finished { setup: Setup, ending: Bases }
 
+// What can be done at the set-up. A number is how many steps to take, and which way.
+pub type Change = load(Int)
+
 pub type Practice {
+  pub readonly finished: List<Finished>,
+  // Which of those plays the set-up began as.
+  pub readonly loaded: Size?,
   pub readonly setup: Setup,
   // What has been done in this try, and not taken back.
   moves: List<Move> = [],
 }
 
 // Opens on the last finished play, or else on the situation of the coming one.
-pub fn Practice.new(seed: Int, game: Game, finished: [Finished]) -> Practice {
+pub fn Practice.new(seed: Int, game: Game, take finished: List<Finished>) -> Practice {
   // The game's own generators are never drawn from, so its hits are neither used up nor shown.
   var rng = random.stream(seed, 2 + finished.size)
-  Practice { setup: finished.last()?.setup else game.setup(Hit.random(edit rng)) }
+  setup = finished.last()?.setup else game.setup(Hit.random(edit rng))
+  Practice { loaded: Size.of(finished.size - 1), finished, setup }
+}
+
+pub fn Practice.change(edit self, change: Change) {
+  match change {
+    :load(steps) => if @loaded is some(index) and @finished.get(index + steps) is some(play) {
+      @setup = play.setup
+      @loaded = index + steps
+    }
+  }
+}
+
+// How the loaded play ended, as long as the set-up is that play's.
+pub fn Practice.ending_in_game(self) -> Bases? {
+  play = @finished[try @loaded]
+  if play.setup == @setup { play.ending } else { none }
 }
 
 pub fn Practice.begin_try(edit self) -> Play {

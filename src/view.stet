@@ -3,6 +3,7 @@ import extra/term_ui as ui
 import extra/tui { Run, Style }
 import ./account { Names, Tone }
 import ./app { App }
+import ./bases { Bases }
 import ./cards
 import ./controls { keys_for, keys_for_all }
 import ./game { visitors_runs }
@@ -38,7 +39,7 @@ fn show_game(edit app: App) {
   match app.phase {
     _ if app.is_reading_guide => guide.show()
     :ready | :live | :paused | :dead(_) => field_screen(app)
-    :account => account_screen(app.play, app.names())
+    :account => account_screen(app.play, app.names(), app.practice?.ending_in_game())
     :final => final_screen(app)
   }
 
@@ -53,6 +54,8 @@ fn handle_key(edit app: App, key: tui.Key) -> Bool {
     :char('?' | 'h' | 'H') => app.toggle_guide()
     :char('p' | 'P') => app.toggle_practice()
     :char('u' | 'U') => app.go_back()
+    :char('[') => app.change_setup(:load(-1))
+    :char(']') => app.change_setup(:load(1))
     :char('-') => app.change_pace(-1)
     :char('+' | '=') => app.change_pace(1)
     :char(letter) => {
@@ -71,12 +74,16 @@ fn scoreboard(app: App) {
   outs = app.play.bases.outs
   ui.row(style: Style { reverse: true }, () => {
     ui.label(" Everybody Keep Running", style: bold, width: :fill)
-    if app.practice is none {
+    if app.practice is some(practice) {
+      ui.label("Practice", style: bold)
+      if app.phase is not :ready {
+        ui.label("   Clock {account.seconds(app.play.tick)}")
+      } else if practice.loaded is some(index) {
+        ui.label("   Play {index + 1} of {practice.finished.size}")
+      }
+    } else {
       ui.label("Visitors {visitors_runs}  You {app.runs()}", style: bold)
       ui.label("   Bottom of the {app.game.inning}th")
-    } else {
-      ui.label("Practice", style: bold)
-      if app.phase is not :ready { ui.label("   Clock {account.seconds(app.play.tick)}") }
     }
 
     ui.label("   Outs {"●".repeat(outs)}{"○".repeat(3 - outs)} ")
@@ -108,6 +115,10 @@ fn setup_lines(practice: Practice) {
     "{setup.batter.title} is up with {account.outs_phrase(setup.outs)}: {setup.hit.description()}.",
     style: bold,
   )
+
+  var keys = List<(Str, Text)>()
+  if practice.loaded is not none { keys.push(("[ ]", "play")) }
+  key_line(keys)
 }
 
 table tone_style(tone: Tone) -> Style {
@@ -116,7 +127,7 @@ table tone_style(tone: Tone) -> Style {
   :bad   => Style { color: :red, bold: true }
 }
 
-fn account_screen(play: Play, names: Names) {
+fn account_screen(play: Play, names: Names, in_game: Bases? = none) {
   ui.panel("The play", height: :fill, padding: (1, 0), () => {
     ui.scroll("story", () => {
       for line in account.story(play, names) {
@@ -129,6 +140,7 @@ fn account_screen(play: Play, names: Names) {
 
     ui.separator()
     ui.text(account.summary(play, names), style: bold)
+    if in_game is some(ending) { ui.label("In the game: {account.outcome(ending)}") }
   })
 }
 

@@ -480,11 +480,12 @@ test "a play can be tried again, and the game goes on from how it really went" {
   own_account = rig.press("")
   setup = rig.press(each("p", "P"))
   expect setup.contains("Tanaka is up with nobody out: a deep drive to right field.")
-  expect setup.lines()[0].words().list().join(" ") == "Everybody Keep Running Practice Outs ○○○"
+  expect setup.lines()[0].words().list().join(" ")
+    == "Everybody Keep Running Practice Play 1 of 1 Outs ○○○"
 
   rig.run_until(2700ms)
   expect rig.press("r").contains("Clock 2.70s")
-  expect rig.finish_play().contains(tagged_up_from_third)
+  expect rig.finish_play().contains("{tagged_up_from_third} In the game: No runs, one out.")
   if each(true, false) { expect rig.press(" ") == setup }
   expect rig.press("p") == own_account
 
@@ -504,6 +505,10 @@ test "before the first swing, practice has the coming situation and a hit of its
   coming = rig.app.play.hit
   expect rig.press("p").contains("Tanaka is up with nobody out")
   expect rig.app.names() == ["Tanaka", "Okafor", "", "Ruiz"] and rig.app.play.hit != coming
+
+  setup = rig.press("")
+  expect rig.press(each("[", "]")) == setup and not setup.contains("Play ")
+  expect not rig.finish_play().contains("In the game")
 }
 
 test "P does nothing from the game's swing until its account" {
@@ -589,4 +594,49 @@ test "U does nothing in the game, or at the set-up" {
     screen = rig.press(keys)
     expect rig.press("u") == screen and not screen.contains("rewind")
   }
+}
+
+// The set-up of the last of seed 3's first five plays.
+fn practicing_fifth_play() -> Rig {
+  var rig = Rig.new(3)
+  for _ in 0..5 { _ = rig.read_account() }
+  _ = rig.press("p")
+  rig
+}
+
+test "[ and ] step through the finished plays, and stop at the ends" {
+  var rig = practicing_fifth_play()
+  last = rig.press("")
+  expect last.contains("Play 5 of 5") and rig.press("]") == last
+  first = rig.press("[[[[")
+  expect first.contains("Play 1 of 5") and first.contains("a deep drive to left field")
+  expect rig.press("[") == first and rig.press("]").contains("Play 2 of 5")
+}
+
+test "each play of a game loads as it began, and its account says how it went" {
+  var rig = Rig.new(each(0..4)), plays = List<(Play, Names, Text)>()
+  while rig.app.phase is :ready {
+    (start, names) = (rig.app.play, rig.app.names())
+    _ = rig.press(" tt")
+    _ = rig.finish_play()
+    summary = account.summary(rig.app.play, names)
+    plays.push((start, names, summary.split_text(". ").last() else panic("it's blank")))
+    _ = rig.press(" ")
+  }
+
+  _ = rig.press("p")
+  for index, (start, names, outcome) in reverse plays {
+    expect rig.press("").contains("Play {index + 1} of {plays.size} ")
+    expect rig.app.play == start and rig.app.names() == names
+    expect rig.read_account().contains("In the game: {outcome}")
+    _ = rig.press("[")
+  }
+}
+
+test "a new game starts a new list of plays" {
+  var rig = Rig { app: stood_still(1), session: ui.Session.new((80, 24)) }
+  expect not rig.press(" p").contains("Play ")
+  _ = rig.press("p")
+  _ = rig.finish_play()
+  expect rig.press("p").contains("Play 1 of 1")
 }
