@@ -61,7 +61,7 @@ pub fn Game.new(seed: Int) -> Game {
   game
 }
 
-fn Player.after(self, places: Int) -> Player { Player.all[(Int(self) + places).floor_mod(9)] }
+pub fn Player.after(self, places: Int) -> Player { Player.all[(Int(self) + places).floor_mod(9)] }
 
 // So that there's always somebody to draw a throw for, the two previous batters start on base.
 fn Game.start_inning(edit self) {

@@ -1,7 +1,7 @@
 // A set-up that can be tried again and again, away from the game.
 import random
 import ./bases { Bases }
-import ./game { Game, Setup }
+import ./game { Game, Player, Setup }
 import ./hit { Hit }
 import ./play { Move, Play }
 import ./runner { ticks_per_second }
@@ -9,8 +9,11 @@ import ./runner { ticks_per_second }
 // A play of the game, and how it ended.
 pub data Finished { setup: Setup, ending: Bases }
 
-// What can be done at the set-up. A number is how many steps to take, and which way.
-pub type Change = load(Int)
+// A base that a runner can start on.
+type Bag = Int where 1 <= it <= 3
+
+// What can be done at the set-up. An Int is how many steps to take, and which way.
+pub type Change = load(Int) | toggle_base(Bag) | next_outs
 
 pub type Practice {
   pub readonly finished: List<Finished>,
@@ -35,7 +38,20 @@ pub fn Practice.change(edit self, change: Change) {
       @setup = play.setup
       @loaded = index + steps
     }
+    :toggle_base(base) => @setup.on_base[base - 1] = if @setup.on_base[base - 1] is none {
+      newcomer(@setup)
+    } else {
+      none
+    }
+    :next_outs => @setup.outs = (@setup.outs + 1) % 3
   }
+}
+
+// The latest player before the batter in the order who isn't on base.
+fn newcomer(setup: Setup) -> Player {
+  var player = setup.batter.after(-1)
+  while setup.on_base.has(player) { player = player.after(-1) }
+  player
 }
 
 // How the loaded play ended, as long as the set-up is that play's.

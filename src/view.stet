@@ -56,6 +56,10 @@ fn handle_key(edit app: App, key: tui.Key) -> Bool {
     :char('u' | 'U') => app.go_back()
     :char('[') => app.change_setup(:load(-1))
     :char(']') => app.change_setup(:load(1))
+    :char('1') => app.change_setup(:toggle_base(1))
+    :char('2') => app.change_setup(:toggle_base(2))
+    :char('3') => app.change_setup(:toggle_base(3))
+    :char('o' | 'O') => app.change_setup(:next_outs)
     :char('-') => app.change_pace(-1)
     :char('+' | '=') => app.change_pace(1)
     :char(letter) => {
@@ -118,6 +122,7 @@ fn setup_lines(practice: Practice) {
 
   var keys = List<(Str, Text)>()
   if practice.loaded is not none { keys.push(("[ ]", "play")) }
+  keys += [("1 2 3", "runners"), ("O", "outs")]
   key_line(keys)
 }
 

@@ -640,3 +640,47 @@ test "a new game starts a new list of plays" {
   _ = rig.finish_play()
   expect rig.press("p").contains("Play 1 of 1")
 }
+
+test "1, 2 and 3 fill and empty the bases" {
+  var rig = practicing_fifth_play()
+  expect rig.press("[[[[2").contains(" E  Walsh")
+  told = rig.read_account()
+  expect told.contains(
+    "Ruiz is home. Walsh is safe at third. Okafor is safe at second. Tanaka is safe at first. 1 run, nobody out."
+  )
+  expect not told.contains("In the game")
+
+  _ = rig.press("123")
+  expect rig.app.names() == ["Tanaka", "", "", ""]
+  expect rig.read_account().contains("Tanaka is safe at first. No runs, nobody out.")
+}
+
+test "the newcomer is the latest batter who isn't on base, and swapped runners are another set-up" {
+  var rig = practicing_first_play(0)
+  _ = rig.press("1331")
+  expect rig.app.names() == ["Tanaka", "Ruiz", "", "Okafor"]
+  expect not rig.read_account().contains("In the game")
+  _ = rig.press("1313")
+  expect rig.read_account().contains("In the game")
+}
+
+test "O steps through the outs, and a third out leads back to the same set-up" {
+  var rig = practicing_first_play(0)
+  expect rig.press("o").contains("up with one out")
+  setup = rig.press("O")
+  expect setup.contains("up with two out") and setup.contains("Outs ●●○")
+
+  told = rig.finish_play()
+  expect told.contains(
+    "Ruiz is left on base. Okafor is left on base. Tanaka is out. No runs, side retired."
+  )
+  expect rig.app.play.log.size == 1 and not told.contains("In the game")
+  expect rig.press(" ") == setup
+  expect rig.press("o").contains("up with nobody out") and rig.finish_play().contains("In the game")
+}
+
+test "a step past the last play doesn't undo changes to the set-up" {
+  var rig = practicing_first_play(0)
+  setup = rig.press("2o")
+  expect rig.press(each("[", "]")) == setup
+}
