@@ -18,12 +18,29 @@ const friction = 0.06
 // How much of its speed a ball keeps when it comes off the wall.
 const rebound = 0.3
 
+// The five parts of the field that the account tells apart, from left to right.
+pub type Direction = Int where 0 <= it <= 4
+
+// In degrees from center field.
+const widest_angle = 43
+
 pub data Hit { kind: Kind, angle: F64, carry: F64, hang: Size, roll: F64 }
 
 pub fn Hit.random(edit rng: Rng) -> Hit {
   index = rng.weighted(Kind.all.map(kind => F64(kind.share))) else panic("the shares are positive")
-  kind = Kind.all[index]
-  angle = F64(rng.between(-43, 43))
+  angle = F64(rng.between(-widest_angle, widest_angle))
+  random_at(Kind.all[index], angle, edit rng)
+}
+
+pub fn Hit.random_toward(kind: Kind, direction: Direction, edit rng: Rng) -> Hit {
+  angles = List
+    .filled_by(2 * widest_angle + 1, index => F64(index - widest_angle))
+    .filter(angle => direction_of(kind, angle) == direction)
+  angle = rng.choice(angles) else panic("every direction has some angles")
+  random_at(kind, angle, edit rng)
+}
+
+fn random_at(kind: Kind, angle: F64, edit rng: Rng) -> Hit {
   Hit {
     kind,
     angle,
@@ -53,6 +70,13 @@ pub fn Hit.height_at(self, tick: Size) -> F64 {
   if tick < @hang { 0.04 * F64(tick) * F64(@hang - tick) } else { 0.0 }
 }
 
+pub fn Hit.direction(self) -> Direction { direction_of(@kind, @angle) }
+
+fn direction_of(kind: Kind, angle: F64) -> Direction {
+  limits = if kind is :grounder { [-36.0, -9.0, 9.0, 36.0] } else { [-22.0, -8.0, 8.0, 22.0] }
+  limits.count(limit => angle > limit)
+}
+
 // Such as "a line drive to left center".
 pub fn Hit.description(self) -> Text {
   places = if @kind is :grounder {
@@ -67,6 +91,5 @@ pub fn Hit.description(self) -> Text {
     ["to left field", "to left center", "to center field", "to right center", "to right field"]
   }
 
-  limits = if @kind is :grounder { [-36.0, -9.0, 9.0, 36.0] } else { [-22.0, -8.0, 8.0, 22.0] }
-  "{@kind.title} {places[limits.count(limit => @angle > limit)]}"
+  "{@kind.title} {places[@direction()]}"
 }

@@ -34,3 +34,16 @@ test called {
   :drive, 15     => "a deep drive to right center"
   :fly, 30       => "a fly ball to right field"
 }
+
+test "a hit that's dealt to order is of that kind and direction, and stays in the park" (
+  seed: Int,
+) {
+  var rng = random.new(seed)
+  for kind in Kind.all {
+    for direction, angle in [-40, -15, 0, 15, 40] {
+      hit = Hit.random_toward(kind, direction, edit rng)
+      expect hit.description() == called(kind, angle)
+      expect hit.angle.abs() < 45.0 and hit.carry < wall_distance(hit.angle)
+    }
+  }
+}

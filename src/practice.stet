@@ -1,8 +1,8 @@
 // A set-up that can be tried again and again, away from the game.
-import random
+import random { Rng }
 import ./bases { Bases }
 import ./game { Game, Player, Setup }
-import ./hit { Hit }
+import ./hit { Direction, Hit, Kind }
 import ./play { Move, Play }
 import ./runner { ticks_per_second }
 
@@ -13,9 +13,10 @@ pub data Finished { setup: Setup, ending: Bases }
 type Bag = Int where 1 <= it <= 3
 
 // What can be done at the set-up. An Int is how many steps to take, and which way.
-pub type Change = load(Int) | toggle_base(Bag) | next_outs
+pub type Change = load(Int) | toggle_base(Bag) | next_outs | next_kind | turn(Int) | another_hit
 
 pub type Practice {
+  hit_rng: Rng,
   pub readonly finished: List<Finished>,
   // Which of those plays the set-up began as.
   pub readonly loaded: Size?,
@@ -27,12 +28,13 @@ pub type Practice {
 // Opens on the last finished play, or else on the situation of the coming one.
 pub fn Practice.new(seed: Int, game: Game, take finished: List<Finished>) -> Practice {
   // The game's own generators are never drawn from, so its hits are neither used up nor shown.
-  var rng = random.stream(seed, 2 + finished.size)
-  setup = finished.last()?.setup else game.setup(Hit.random(edit rng))
-  Practice { loaded: Size.of(finished.size - 1), finished, setup }
+  var hit_rng = random.stream(seed, 2 + finished.size)
+  setup = finished.last()?.setup else game.setup(Hit.random(edit hit_rng))
+  Practice { hit_rng, loaded: Size.of(finished.size - 1), finished, setup }
 }
 
 pub fn Practice.change(edit self, change: Change) {
+  (kind, direction) = (@setup.hit.kind, @setup.hit.direction())
   match change {
     :load(steps) => if @loaded is some(index) and @finished.get(index + steps) is some(play) {
       @setup = play.setup
@@ -44,7 +46,14 @@ pub fn Practice.change(edit self, change: Change) {
       none
     }
     :next_outs => @setup.outs = (@setup.outs + 1) % 3
+    :next_kind => @deal(Kind.all[(Int(kind) + 1) % Kind.all.size], direction)
+    :turn(steps) => if Direction.of(direction + steps) is some(turned) { @deal(kind, turned) }
+    :another_hit => @deal(kind, direction)
   }
+}
+
+fn Practice.deal(edit self, kind: Kind, direction: Direction) {
+  @setup.hit = Hit.random_toward(kind, direction, edit @hit_rng)
 }
 
 // The latest player before the batter in the order who isn't on base.

@@ -60,6 +60,11 @@ fn handle_key(edit app: App, key: tui.Key) -> Bool {
     :char('2') => app.change_setup(:toggle_base(2))
     :char('3') => app.change_setup(:toggle_base(3))
     :char('o' | 'O') => app.change_setup(:next_outs)
+    :char('k' | 'K') => app.change_setup(:next_kind)
+    :char('n' | 'N') => app.change_setup(:another_hit)
+    // Anywhere else, the arrows are left to the account.
+    :left if app.is_setting_up() => app.change_setup(:turn(-1))
+    :right if app.is_setting_up() => app.change_setup(:turn(1))
     :char('-') => app.change_pace(-1)
     :char('+' | '=') => app.change_pace(1)
     :char(letter) => {
@@ -122,7 +127,13 @@ fn setup_lines(practice: Practice) {
 
   var keys = List<(Str, Text)>()
   if practice.loaded is not none { keys.push(("[ ]", "play")) }
-  keys += [("1 2 3", "runners"), ("O", "outs")]
+  keys += [
+    ("1 2 3", "runners"),
+    ("O", "outs"),
+    ("K", "kind"),
+    ("Left Right", "direction"),
+    ("N", "new hit"),
+  ]
   key_line(keys)
 }
 

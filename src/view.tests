@@ -1,6 +1,7 @@
 // A Session runs the view with no terminal.
 import random
 import ./bases { Order }
+import ./hit { Hit }
 import ./helpers { at, deep_fly, finish, scramble, set_up }
 
 type Rig { app: App, session: ui.Session }
@@ -683,4 +684,67 @@ test "a step past the last play doesn't undo changes to the set-up" {
   var rig = practicing_first_play(0)
   setup = rig.press("2o")
   expect rig.press(each("[", "]")) == setup
+}
+
+const left_key = "\x1b[D"
+const right_key = "\x1b[C"
+
+test "the arrows, K and N each deal a new hit, which stays for every try" {
+  var rig = practicing_first_play(0)
+  own = rig.app.play.hit
+  expect rig.press(right_key).contains("a deep drive to right field") and rig.app.play.hit == own
+  expect rig.press(left_key).contains("a deep drive to right center")
+  expect rig.press("k").contains("a ground ball to the right side")
+
+  dealt = rig.app.play.hit
+  expect rig.press("n").contains("a ground ball to the right side") and rig.app.play.hit != dealt
+  told = rig.read_account()
+  expect rig.read_account() == told and not told.contains("In the game")
+}
+
+test "K goes round the kinds, and the arrows stop at the ends" {
+  var rig = practicing_first_play(0)
+  for hit in [
+    "a ground ball down the first base line",
+    "a line drive to right field",
+    "a blooper to right field",
+    "a fly ball to right field",
+    "a deep drive to right field",
+  ] {
+    expect rig.press("K").contains(hit)
+  }
+
+  for place in ["right center", "center field", "left center", "left field"] {
+    expect rig.press(left_key).contains("a deep drive to {place}")
+  }
+
+  last = rig.app.play.hit
+  _ = rig.press("{left_key}123o")
+  expect rig.app.play.hit == last and rig.press(right_key).contains("a deep drive to left center")
+}
+
+fn hits_dealt(seed: Int) -> List<Hit> {
+  var rig = Rig.new(seed)
+  ["p", "N", "k", "n"].map(key => {
+    _ = rig.press(key)
+    rig.app.play.hit
+  })
+}
+
+test "the same seed and keys deal the same practice hits" {
+  expect hits_dealt(3) == hits_dealt(3) and not hits_dealt(4).any(hit => hits_dealt(3).has(hit))
+}
+
+const setup_keys: [Str; 10] = ["[", "]", "1", "2", "3", "o", "k", "n", left_key, right_key]
+
+test "set-up keys work only at the set-up" {
+  var rig = Rig.new(3)
+  for _ in 0..3 { _ = rig.read_account() }
+  for keys in ["", "p[ ", " ", "account", "p"] {
+    _ = if keys == "account" { rig.finish_play() } else { rig.press(keys) }
+    (screen, play, setup) = (rig.press(""), rig.app.play, rig.app.practice?.setup)
+    for key in setup_keys {
+      expect rig.press(key) == screen and rig.app.play == play and rig.app.practice?.setup == setup
+    }
+  }
 }
