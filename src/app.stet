@@ -45,8 +45,10 @@ pub fn App.new(seed: Int) -> App {
 // The batter of the play on the screen, and then whoever began it on first, second and third.
 pub fn App.players(self) -> [Player?; 4] { @practice?.setup.players() else @game.players() }
 
-pub fn App.names(self) -> Names {
-  arrays.map(@players(), player => Text(player?.title else ""))
+pub fn App.names(self) -> Names { names_of(@players()) }
+
+fn names_of(players: [Player?; 4]) -> Names {
+  arrays.map(players, player => Text(player?.title else ""))
 }
 
 pub fn App.is_moving(self) -> Bool { not @is_reading_guide and @phase is :live | :dead(_) }
@@ -109,6 +111,12 @@ pub fn App.toggle_practice(edit self) {
     @practice = Practice.new(@seed, @game, @finished)
     @show_setup()
   }
+}
+
+// The play and its names, if practice was opened from the game's account of it.
+pub fn App.account_left_open(self) -> (Play, Names)? {
+  bookmark = try @bookmark
+  if bookmark.phase is :account { (bookmark.play, names_of(@game.players())) } else { none }
 }
 
 fn App.show_setup(edit self) {

@@ -39,8 +39,16 @@ fn show_game(edit app: App) {
   match app.phase {
     _ if app.is_reading_guide => guide.show()
     :ready | :live | :paused | :dead(_) => field_screen(app)
-    :account => account_screen(app.play, app.names(), app.practice?.ending_in_game())
+    :account if app.practice is some(practice) =>
+      ui.component("try", () => account_screen(app.play, app.names(), practice.ending_in_game()))
+    :account => account_screen(app.play, app.names())
     :final => final_screen(app)
+  }
+
+  // An account that isn't drawn forgets how far it was scrolled, so the game's stays, with no
+  // height.
+  if app.account_left_open() is some((play, names)) {
+    ui.column(height: :fixed(0), () => account_screen(play, names, is_hidden: true))
   }
 
   footer(app)
@@ -143,9 +151,9 @@ table tone_style(tone: Tone) -> Style {
   :bad   => Style { color: :red, bold: true }
 }
 
-fn account_screen(play: Play, names: Names, in_game: Bases? = none) {
+fn account_screen(play: Play, names: Names, in_game: Bases? = none, is_hidden: Bool = false) {
   ui.panel("The play", height: :fill, padding: (1, 0), () => {
-    ui.scroll("story", () => {
+    ui.scroll("story", takes_focus: not is_hidden, () => {
       for line in account.story(play, names) {
         ui.row(gap: 1, () => {
           ui.label(account.seconds(line.tick), style: dim, align: :right, width: :fixed(6))

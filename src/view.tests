@@ -748,3 +748,31 @@ test "set-up keys work only at the set-up" {
     }
   }
 }
+
+// Sends the runners back and forth until the play ends, which in seed 22 makes a long account.
+fn Rig.dither(edit self) -> Text {
+  @run_until(3750ms)
+  while @app.phase is :live {
+    if @app.play.tick % 15 == 0 {
+      _ = @press(if @app.play.tick % 30 == 0 { "qwe" } else { "zxc" })
+    }
+
+    @app.tick()
+  }
+
+  @finish_play()
+}
+
+test "the game's account and a try's each scroll by themselves" {
+  (down, page_down, home) = ("\x1b[B", "\x1b[6~", "\x1b[H")
+  var rig = Rig.new(22)
+  expect rig.dither().contains("Tanaka hits")
+  scrolled = rig.press(each(down.repeat(3), Text("\x1b[F")))
+  expect not scrolled.contains("Tanaka hits")
+
+  for key in ["p", down, page_down, "\t", home, "?", "?"] { _ = rig.press(key) }
+  expect rig.dither().contains("Tanaka hits")
+  expect not rig.press(down).contains("Tanaka hits")
+  expect rig.press("p") == scrolled
+  expect rig.press(home).contains("Tanaka hits")
+}
