@@ -22,7 +22,7 @@ const ticks_to_linger = 18
 data Bookmark { play: Play, phase: Phase, pace: Pace }
 
 pub type App {
-  seed: Int,
+  pub readonly seed: Int,
   // The game as it stood before its play, which is scored once the account has been read.
   pub readonly game: Game,
   finished: List<Finished> = [],

@@ -32,6 +32,7 @@ pub fn show() {
     for (title, text) in rules { topic(title, text) }
     ui.spacer()
     topic("Draw a throw", tip)
+    topic("Practice", "P between plays: try one again, rewind it, or set up your own.")
   })
 }
 

@@ -179,6 +179,7 @@ fn final_screen(app: App) {
   ui.panel("Final score", height: :fill, () => {
     ui.spacer()
     ui.label(verdict, style: bold, align: :center)
+    ui.label("Seed {app.seed}", style: dim, align: :center)
     ui.spacer()
   })
 }

@@ -776,3 +776,49 @@ test "the game's account and a try's each scroll by themselves" {
   expect rig.press("p") == scrolled
   expect rig.press(home).contains("Tanaka hits")
 }
+
+// The keys that a screen names below the field or the panel.
+fn keys_named(screen: Str) -> Text {
+  expect not screen.contains("…") and screen.lines()[23].ends_with("Esc quit")
+  screen.lines()[22..].join(" ").words().list().join(" ")
+}
+
+test "each screen names the keys for practice that work on it" {
+  var rig = Rig.new(0)
+  expect keys_named(rig.press("")).contains("P practice")
+  _ = rig.finish_play()
+  expect keys_named(rig.press("")).contains("P practice")
+  expect keys_named(rig.press("p")).starts_with(
+    "[ ] play 1 2 3 runners O outs K kind Left Right direction N new hit Space swing P game"
+  )
+
+  for keys in [" ", " ", " "] {
+    expect keys_named(rig.press(keys)).contains("U rewind P game")
+  }
+
+  while rig.app.phase is :live { rig.app.tick() }
+  for keys in ["", " "] {
+    expect keys_named(rig.press(keys)).contains("U rewind P game")
+  }
+}
+
+test "the guide mentions practice, and none of its keys works there" {
+  var rig = Rig.new(3)
+  for _ in 0..3 { _ = rig.read_account() }
+  screen = rig.press(each("", "p[", "p  r"))
+  guide_screen = rig.press("?")
+  expect guide_screen.contains("P between plays") and guide_screen.contains("set up your own.")
+  expect keys_named(guide_screen).ends_with("Space play ball - + normal speed ? guide Esc quit")
+
+  for key in setup_keys[..] + ["p", "u"] { expect rig.press(key) == guide_screen }
+  expect rig.press("?") == screen
+}
+
+test "the final screen gives the seed, and P there opens the last play" {
+  var rig = Rig { app: stood_still(3), session: ui.Session.new((80, 24)) }
+  last_hit = rig.app.play.hit
+  screen = rig.press("")
+  expect screen.contains("Seed 3 ") and keys_named(screen).contains("P practice")
+  expect rig.press("p").contains(last_hit.description()) and rig.app.play.hit == last_hit
+  expect rig.press("p") == screen
+}
