@@ -822,3 +822,50 @@ test "the final screen gives the seed, and P there opens the last play" {
   expect rig.press("p").contains(last_hit.description()) and rig.app.play.hit == last_hit
   expect rig.press("p") == screen
 }
+
+// Opens practice, presses any keys as time passes, and leaves from wherever that got to. Returns
+// the hits that were dealt.
+fn Rig.practice_at_random(edit self, edit rng: random.Rng) -> List<Hit> {
+  keys = setup_keys[..] + [" ", " ", " ", "u", "?", "-", "+", "t", "t", "g", "b", "q", "x", "r"]
+  var hits = List<Hit>()
+  expect @press("p").contains("Practice")
+  for _ in 0..rng.below(25) {
+    hits.push(@app.play.hit)
+    screen = @press(rng.choice(keys) else panic("there are keys"))
+    expect not screen.contains("…") and not screen.contains("Visitors")
+    for _ in 0..rng.below(100) {
+      if @app.is_moving() { @app.tick() }
+    }
+  }
+
+  if @app.is_reading_guide { _ = @press("?") }
+  _ = @press("p")
+  hits
+}
+
+// The first hits that a seed has to deal, whether or not its game gets that far.
+fn hits_to_come(seed: Int) -> List<Hit> {
+  var fresh = game.Game.new(seed)
+  List.filled_by(100, _ => fresh.next_play().hit)
+}
+
+test "a game goes the same with any practice, which shows no hit that's still to come" {
+  seed = each(0..6)
+  var rig = Rig.new(seed), undisturbed = Rig.new(seed), rng = random.new(seed), played = 0
+  (this_game, next_game) = (hits_to_come(seed), hits_to_come(seed + 1))
+  loop {
+    if rig.app.phase is :account { played += 1 }
+    hits = rig.practice_at_random(edit rng)
+    expect not hits.any(hit => this_game[played..].has(hit) or next_game.has(hit))
+    expect rig.press("") == undisturbed.press("")
+
+    if rig.app.phase is :final { break }
+    if rig.app.phase is :ready {
+      expect rig.finish_play() == undisturbed.finish_play()
+    } else {
+      expect rig.press(" ") == undisturbed.press(" ")
+    }
+  }
+
+  expect rig.press(" ") == undisturbed.press(" ") and rig.app.play == undisturbed.app.play
+}

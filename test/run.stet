@@ -1,6 +1,6 @@
 // Types into the built program, PROGRAM, on a terminal of its own, and checks what it draws.
 //
-// It plays one ball at full speed, reads the account and quits.
+// It plays one ball at full speed, reads the account, practices that play and quits.
 import exec
 import net
 import settings
@@ -34,6 +34,14 @@ fn main() {
   terminal.add(" ".bytes)
   wait_for(terminal, edit screen, "Tanaka hits")
   terminal.add("+t".bytes)
+  wait_for(terminal, edit screen, "The play")
+  terminal.add("p".bytes)
+  wait_for(terminal, edit screen, "Play 1 of 1")
+  terminal.add("k\x1b[D ".bytes)
+  wait_for(terminal, edit screen, "Space pause")
+  terminal.add("uu".bytes)
+  wait_for(terminal, edit screen, "Space resume")
+  terminal.add("p".bytes)
   wait_for(terminal, edit screen, "The play")
   terminal.add("\x1b".bytes)
 
