@@ -35,6 +35,20 @@ pub type App {
   bookmark: Bookmark? = none,
 }
   claim (@practice is none) == (@bookmark is none)
+  claim if @phase is :final { @practice is none }
+  // Nothing that's done in practice, or on the way in or out, changes the game or the place in it.
+  claim every method {
+    if old @practice is not none or @practice is not none {
+      @seed == old @seed
+        and identical(@game, old @game)
+        and identical(@finished, old @finished)
+        and identical(@place_in_game(), (old self).place_in_game())
+    }
+  }
+
+spec fn App.place_in_game(self) -> Bookmark {
+  @bookmark else Bookmark { play: @play, phase: @phase, pace: @pace }
+}
 
 pub fn App.new(seed: Int) -> App {
   var game = Game.new(seed)
@@ -87,8 +101,10 @@ pub fn App.proceed(edit self) {
     :ready | :paused => @phase = :live
     :live => @phase = :paused
     :dead(_) => @phase = :account
-    :account if @practice is not none => @show_setup()
-    :account => {
+    :account => if edit @practice is some(practice) {
+      @play = practice.begin_try()
+      @phase = :ready
+    } else {
       @game.score(@play)
       @phase = if @game.result is none { :ready } else { :final }
       if @game.result is none { @play = @game.next_play() }
@@ -107,9 +123,10 @@ pub fn App.toggle_practice(edit self) {
   if @bookmark is some(Bookmark { play, phase, pace }) {
     self = App { ..self, play, phase, pace, practice: none, bookmark: none }
   } else {
-    @bookmark = Bookmark { play: @play, phase: @phase, pace: @pace }
-    @practice = Practice.new(@seed, @game, @finished)
-    @show_setup()
+    bookmark = Bookmark { play: @play, phase: @phase, pace: @pace }
+    var practice = Practice.new(@seed, @game, @finished)
+    play = practice.begin_try()
+    self = App { ..self, play, phase: :ready, practice, bookmark }
   }
 }
 
@@ -119,12 +136,6 @@ pub fn App.account_left_open(self) -> (Play, Names)? {
   if bookmark.phase is :account { (bookmark.play, names_of(@game.players())) } else { none }
 }
 
-fn App.show_setup(edit self) {
-  edit practice = @practice else panic("only practice has a set-up")
-  @play = practice.begin_try()
-  @phase = :ready
-}
-
 pub fn App.is_setting_up(self) -> Bool {
   not @is_reading_guide and @practice is not none and @phase is :ready
 }
@@ -132,7 +143,7 @@ pub fn App.is_setting_up(self) -> Bool {
 pub fn App.change_setup(edit self, change: Change) {
   if @is_setting_up() and edit @practice is some(practice) {
     practice.change(change)
-    @show_setup()
+    @play = practice.begin_try()
   }
 }
 
