@@ -4,7 +4,7 @@ import ./account { Names }
 import ./bases { Order, Origin }
 import ./game { Game, Player }
 import ./play { Move, Play }
-import ./practice { Change, Finished, Practice }
+import ./practice { Change, Finished, Practice, played }
 
 // `dead` counts the ticks for which the end of a play has been on the screen.
 pub type Phase = ready | live | paused | dead(Size) | account | final
@@ -36,6 +36,10 @@ pub type App {
 }
   claim (@practice is none) == (@bookmark is none)
   claim if @phase is :final { @practice is none }
+  // However often it went back, a try is just what its set-up and the moves that stand would make.
+  claim if @practice is some(practice) {
+    identical(played(practice.setup, practice.moves), some(@play))
+  }
   // Nothing that's done in practice, or on the way in or out, changes the game or the place in it.
   claim every method {
     if old @practice is not none or @practice is not none {
@@ -74,7 +78,7 @@ pub fn App.toggle_guide(edit self) {
 }
 
 fn App.make(edit self, move: Move) {
-  @play.make(move)
+  @play = @play.after(move)
   if edit @practice is some(practice) { practice.record(move) }
 }
 

@@ -83,12 +83,14 @@ pub fn Play.is_over(self) -> Bool {
   @bases.is_settled() and (not can_anyone_run or @quiet_ticks >= time_to_call_time)
 }
 
-pub fn Play.make(edit self, move: Move) {
+pub fn Play.after(take self, move: Move) -> Play {
   match move {
     :step => @step()
     :order(who, order) => @give_order(who, order)
     :order_to_all(order) => @give_order_to_all(order)
   }
+
+  self
 }
 
 pub fn Play.give_order(edit self, who: Origin, order: Order) {

@@ -22,7 +22,7 @@ pub type Practice {
   pub readonly loaded: Size?,
   pub readonly setup: Setup,
   // What has been done in this try, and not taken back.
-  moves: List<Move> = [],
+  pub readonly moves: List<Move> = [],
 }
 
 // Opens on the last finished play, or else on the situation of the coming one.
@@ -69,6 +69,17 @@ pub fn Practice.ending_in_game(self) -> Bases? {
   if play.setup == @setup { play.ending } else { none }
 }
 
+// The play that a set-up and these moves make, with no going back.
+pub spec fn played(setup: Setup, moves: [Move]) -> Play? {
+  last = moves.last() else return known_start(setup)
+  known_after(try played(setup, moves[..moves.size - 1]), last)
+}
+
+// A proof reads a call of these that would panic as none.
+fn known_start(setup: Setup) -> Play? { setup.start() }
+
+fn known_after(play: Play, move: Move) -> Play? { play.after(move) }
+
 pub fn Practice.begin_try(edit self) -> Play {
   @moves.clear()
   @setup.start()
@@ -80,9 +91,13 @@ pub fn Practice.record(edit self, move: Move) { @moves.push(move) }
 // stops as soon as its clock gets there, and so leaves out the orders that were given at that
 // moment.
 pub fn Practice.go_back(edit self, now: Size) -> Play {
+  claim identical(played(@setup, @moves), some(result))
+
   var play = @setup.start(), kept = 0
   while play.tick < now - ticks_per_second {
-    play.make(@moves[kept])
+    invariant 0 <= kept <= @moves.size and identical(played(@setup, @moves[..kept]), some(play))
+
+    play = play.after(@moves[kept])
     kept += 1
   }
 
