@@ -1,5 +1,4 @@
 // The state of the interface, and what the player can do to it.
-import arrays
 import ./account { Names }
 import ./bases { Order, Origin }
 import ./game { Game, Player }
@@ -66,7 +65,9 @@ pub fn App.players(self) -> [Player?; 4] { @practice?.setup.players() else @game
 pub fn App.names(self) -> Names { names_of(@players()) }
 
 fn names_of(players: [Player?; 4]) -> Names {
-  arrays.map(players, player => Text(player?.title else ""))
+  var names: Names = ["", "", "", ""]
+  for who, player in players { names[who] = player?.title else "" }
+  names
 }
 
 pub fn App.is_moving(self) -> Bool { not @is_reading_guide and @phase is :live | :dead(_) }
