@@ -869,3 +869,18 @@ test "a game goes the same with any practice, which shows no hit that's still to
 
   expect rig.press(" ") == undisturbed.press(" ") and rig.app.play == undisturbed.app.play
 }
+
+test "every key of practice before the first swing leaves the whole game as it would have been" {
+  var rig = Rig.new(3), undisturbed = Rig.new(3)
+  _ = rig.press("p")
+  for key in setup_keys {
+    _ = rig.press(key)
+    _ = rig.read_account()
+  }
+
+  rig.run_until(2s)
+  _ = rig.press("tu ")
+  expect rig.app.phase is :live and rig.press("p") == undisturbed.press("")
+  while undisturbed.app.phase is :ready { expect rig.read_account() == undisturbed.read_account() }
+  expect rig.press("") == undisturbed.press("") and rig.press("").contains("Seed 3 ")
+}
