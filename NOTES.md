@@ -1,10 +1,12 @@
 # Notes
 
 ## Open questions about the spec
-- Should a speed that's chosen in practice carry back to the game? Here it doesn't, since P returns
-  to the game exactly as it was left. Practice starts at the game's speed.
-- Which base does a teammate need who's holding between two, when T leaves them out too? Here it's the
-  one behind them, since the one ahead is taken, so T sends nobody else to it.
+- Should the eighth run end the play even while a force could still make the third out? The ticket
+  says that it ends the play as it crosses, but rule 6 says that such a run may not count. Here rule 6
+  is kept: the play goes on until the force cancels the run, or no longer could. That includes a double
+  or triple play that would end in a force, so it can happen with fewer than two out. Outs that are
+  made in the meantime stand, even a third by a tag. A runner who gets home in the meantime adds no
+  run, so the score is still 8 to 7.
 
 ## Rules that must always hold
 1. Every runner ends the play safe on a separate base, out or home.
@@ -21,10 +23,17 @@
 11. Practice never changes the game, or gives away a hit that's still to come.
 12. The same set-up, with the same orders at the same times, gives the same account in practice as in
     the game, however often the player went back.
+13. Once the game is won, nothing more happens on the field, and the score is 8 to 7.
+14. A play that doesn't win the game goes just as it would with no score.
 
 ## Other rules
 - Every inning starts with the two previous batters on base. Runners stay on base between plays.
-- The game ends with the play that takes the lead, or after the ninth, when it can be a tie.
+- The game ends at the winning run, which is the eighth, in any inning. Otherwise it ends after the
+  ninth, when it can be a tie. The tying run doesn't end a play.
+- A force could still make the third out while someone is forced, with enough teammates on the bases
+  ahead of them to make up the other outs. One who's safe on a base counts, since they can be sent.
+- A runner who gets home behind a winning run that's waiting on a force "is home, but after the winning
+  run". Their card says "Home, but no run", and nobody is credited with drawing the defense for them.
 - A seed also fixes which bases are taken as each inning starts. Playing again uses the next seed.
 - Every ball is fair and stays in the park. There are no errors, leads, steals or infield fly rule.
 - Forced runners set off by themselves when the ball lands, and runners who left early start back at
@@ -33,6 +42,7 @@
   it. G and B drop the extras.
 - T goes by where each teammate ahead is going once they've had that T themselves. One who owes a
   tag-up but was sent on by their own key needs the base that they're making for, not the one they owe.
+  One who's holding between bases, and whom T leaves out, needs the base behind them.
 - The T's of a play are counted whatever keys come between. One that's pressed while the guide is
   open does nothing, and isn't counted.
 - An order to everyone leaves out a runner who has been told to go back to tag up, by the catch or by
@@ -55,10 +65,13 @@
   that it was never made.
 - With no play on anyone, an outfielder throws ahead of the lead runner, and an infielder runs at
   anyone who's standing off a base.
-- A play ends at the third out, when nobody is left running, or when every runner has stayed on a
-  base for three quarters of a second with the ball held in the infield.
-- After a third out, the account says "left on base" of everyone who's neither out nor home, and
-  names no base.
+- A play ends at the third out, when the game is won, when nobody is left running, or when every runner
+  has stayed on a base for three quarters of a second with the ball held in the infield.
+- Runners move before the ball does, so a throw or an out that's due at the very moment of the winning
+  run is never made.
+- After a third out or a win, the account and the cards say "left on base" of everyone who's neither
+  out nor home, and name no base. A winning account gives the outs as they then stood, and adds "That
+  wins the game." The "In the game" line never adds that.
 - The account says that a teammate "drew the defense away" from a run if the fielders went after
   them, and not the scorer, in the four seconds before it. It names the last one who wasn't forced at
   that moment, even if a forced runner came later. The batter on the way to first is forced. If a force
@@ -67,6 +80,9 @@
   between the end of the game's play and its account.
 - Practice opens afresh each time. Its hits follow from the seed, the number of finished plays and the
   keys pressed since it opened.
+- Practice starts at the game's speed, and a speed that's chosen there doesn't carry back.
+- A try can win the game only while its set-up equals the loaded play's, even if it was changed and
+  changed back. It needs the runs that were needed as that play began, whether or not that play won.
 - A step past either end, by `[`, `]`, Left or Right, changes nothing, even if the set-up was edited.
 - A set-up equals the loaded play's only with the very same hit, and the same player on each base.
 - U at 0.00s stays in the try, paused, and forgets the orders given at 0.00s.
