@@ -5,6 +5,7 @@ import ./runner { Base, Runner, Speed, Spot, acceleration, leg }
 // A runner is known by the base where they began the play, so the batter is 0.
 pub type Origin = Int where 0 <= it <= 3
 pub type Outs = Int where 0 <= it <= 3
+pub type RunsToWin = Int where it >= 1
 
 pub type Order = send | hold | turn_back
 pub type Flight = in_air | caught | down
@@ -22,6 +23,8 @@ pub type Bases {
   pub readonly outs: Outs,
   // If the third out is a force, no run on the play counts.
   pub readonly ended_by_force: Bool = false,
+  // How many runs on this play would win the game, or none if there's no score.
+  pub readonly runs_to_win: RunsToWin? = none,
 }
   // Nobody passes a teammate or shares a spot with one.
   claim every behind in 0..4 {
@@ -119,7 +122,12 @@ spec fn may_follow(before: Entry, after: Entry, origin: Int) -> Bool {
 }
 
 // Starts a play as the ball leaves the bat. `on_base` has the speeds of those on first to third.
-pub fn Bases.new(outs: Outs, batter: Speed, on_base: [Speed?; 3]) -> Bases {
+pub fn Bases.new(
+  outs: Outs,
+  batter: Speed,
+  on_base: [Speed?; 3],
+  runs_to_win: RunsToWin? = none,
+) -> Bases {
   require outs < 3
   claim result.flight is :in_air and result.runs() == 0
   claim every who in 0..4 {
@@ -135,6 +143,7 @@ pub fn Bases.new(outs: Outs, batter: Speed, on_base: [Speed?; 3]) -> Bases {
       starting_on(3, on_base[2]),
     ],
     outs,
+    runs_to_win,
   }
 }
 
@@ -256,7 +265,7 @@ pub fn Bases.catch_ball(edit self) {
   }
 }
 
-// Moves every runner for one tick. Nobody moves after the third out.
+// Moves every runner for one tick. Nobody moves after the third out, or once the game is won.
 pub fn Bases.step(edit self) {
   claim @outs == old @outs and @flight == old @flight
   claim every who in 0..4 {
@@ -265,7 +274,7 @@ pub fn Bases.step(edit self) {
 
   // Nobody who has earned a run is left waiting for it.
   claim every who in 0..4 {
-    if @outs < 3 and @is_running(who) and @runner(who).spot == 4 * leg {
+    if not @is_cut_short() and @is_running(who) and @runner(who).spot == 4 * leg {
       @flight is :in_air or @entries[who].must_tag_up
     }
   }
@@ -280,7 +289,7 @@ pub fn Bases.step(edit self) {
 fn Bases.move(edit self, who: Origin) {
   require @outs < 3
 
-  if not @is_running(who) { return }
+  if not @is_running(who) or @is_won() { return }
   (low, high) = @room(who)
   @entries[who].runner.step(low, high)
   if @entries[who].runner.spot == who * leg { @entries[who].must_tag_up = false }
@@ -332,7 +341,9 @@ pub fn Bases.base_owed(self, who: Origin) -> Base? {
 pub fn Bases.put_out(edit self, who: Origin) -> Bool {
   spec was_forced = must_advance(old @entries, who)
   claim result
-    == (old @outs < 3 and (old self).is_running(who) and not is_on_own_base(old @entries, who))
+    == (not (old self).is_cut_short()
+      and (old self).is_running(who)
+      and not is_on_own_base(old @entries, who))
   claim if result {
     @entries[who].status is :out and @outs == old @outs + 1
   } else {
@@ -342,19 +353,33 @@ pub fn Bases.put_out(edit self, who: Origin) -> Bool {
   claim every other in 0..4 { other == who or @entries[other] == (old @entries)[other] }
   claim if result and @outs == 3 and was_forced { @runs() == 0 }
   claim if result and not was_forced {
-    @runs() == (old @entries).count(each => each.status is :home)
+    @runs() == min((old @entries).count(each => each.status is :home), @runs_to_win else 4)
   }
 
-  if @outs == 3 or not @is_running(who) or @is_safe(who) { return false }
+  if @is_cut_short() or not @is_running(who) or @is_safe(who) { return false }
   @ended_by_force = @outs == 2 and @is_forced(who)
   @entries[who].status = :out
   @outs += 1
   true
 }
 
+// The winning run has to wait for as long as a force could cancel it.
+pub fn Bases.is_won(self) -> Bool { @runs_to_win == @runs() and not @can_end_by_force() }
+
+// Whether a force could still make the third out. An out behind a runner lifts their force, so the
+// outs before theirs would have to be on teammates ahead.
+fn Bases.can_end_by_force(self) -> Bool {
+  @outs < 3 and [0, 1, 2, 3].any(who => {
+    @is_forced(who) and @outs + @entries[who..].count(entry => entry.status is :running) >= 3
+  })
+}
+
+// Whether the play has stopped with the runners wherever they happened to be.
+pub fn Bases.is_cut_short(self) -> Bool { @outs == 3 or @is_won() }
+
 // Whether the runners have nothing more to do, unless they're given a new order.
 pub fn Bases.is_settled(self) -> Bool {
-  @outs == 3 or (@flight is not :in_air and [0, 1, 2, 3].all(who => @is_at_rest(who)))
+  @is_cut_short() or (@flight is not :in_air and [0, 1, 2, 3].all(who => @is_at_rest(who)))
 }
 
 fn Bases.is_at_rest(self, who: Origin) -> Bool {
@@ -363,8 +388,13 @@ fn Bases.is_at_rest(self, who: Origin) -> Bool {
     or (@is_safe(who) and runner.last_base() < 4 and runner.goal == runner.last_base())
 }
 
-pub fn Bases.runs(self) -> Size {
-  if @ended_by_force { 0 } else { @entries.count(entry => entry.status is :home) }
+pub fn Bases.runs(self) -> Size { [0, 1, 2, 3].count(who => @has_scored(who)) }
+
+// Whether the runner is home with a run that counts. One who follows the winning run home, while
+// that waits on a force, adds nothing.
+pub fn Bases.has_scored(self, who: Origin) -> Bool {
+  home_ahead = @entries[who + 1..].count(entry => entry.status is :home)
+  @entries[who].status is :home and not @ended_by_force and home_ahead < (@runs_to_win else 4)
 }
 
 // How the play ended for a runner, or none if nobody began there.
@@ -374,7 +404,7 @@ pub fn Bases.fate(self, who: Origin) -> Fate? {
   claim (result == :out) == (@entries[who].status is :out)
   claim (result == :home) == (@entries[who].status is :home)
   claim if result is some(:safe(base)) {
-    1 <= base <= 3 and (@outs == 3 or @runner(who).spot == base * leg)
+    1 <= base <= 3 and (@is_cut_short() or @runner(who).spot == base * leg)
   }
 
   match @entries[who].status {
@@ -393,8 +423,8 @@ pub proof fn bases_are_separate(bases: Bases, behind: Origin, ahead: Origin) {
   }
 }
 
-// The third out can catch runners between bases. Each then gets the last base they touched, or the
-// nearest one that leaves room for their teammates.
+// The third out or a win can catch runners between bases. Each then gets the last base they
+// touched, or the nearest one that leaves room for their teammates.
 fn Bases.final_base(self, who: Origin) -> Base {
   var base = 0, runners_ahead = 0
   for other in 0..4 {

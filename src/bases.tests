@@ -4,8 +4,8 @@ fn Bases.run(edit self, ticks: Int) {
 
 fn Bases.forced(self) -> List<Int> { [0, 1, 2, 3].filter(who => @is_forced(who)) }
 
-fn ball_down(outs: Outs, on_base: [Speed?; 3]) -> Bases {
-  var bases = Bases.new(outs, 125, on_base)
+fn ball_down(outs: Outs, on_base: [Speed?; 3], runs_to_win: RunsToWin? = none) -> Bases {
+  var bases = Bases.new(outs, 125, on_base, runs_to_win)
   bases.land_ball()
   bases
 }
@@ -178,4 +178,74 @@ test "the third out leaves a runner on the last base touched, unless a tag-up is
   }
 
   expect bases.fate(1) == :safe(if is_caught { 1 } else { 2 })
+}
+
+test "the winning run stops everyone where they are, and the run before it doesn't" {
+  var bases = ball_down(0, [none, 140, 140], runs_to_win: 2)
+  for who in [3, 2, 2, 0] { bases.give_order(who, :send) }
+  bases.run(100)
+  expect bases.runs() == 1 and not bases.is_won() and not bases.is_settled()
+
+  while bases.is_running(2) { bases.step() }
+  won = copy bases
+  bases.run(100)
+  expect bases.is_won() and not bases.is_safe(0) and not bases.put_out(0) and bases == won
+  expect bases.runs() == 2 and bases.fates() == [:safe(1), none, :home, :home]
+}
+
+// The run that would win has just crossed the plate, and the batter is still short of first.
+fn run_ahead_of_batter(outs: Outs, first: Speed?, second: Speed?) -> Bases {
+  var bases = ball_down(outs, [first, second, 140], runs_to_win: 1)
+  bases.give_order(3, :send)
+  while bases.is_running(3) { bases.step() }
+  expect bases.is_forced(0)
+  bases
+}
+
+fn wins_at_once(outs: Outs, first: Speed?, second: Speed?) -> Bool {
+  run_ahead_of_batter(outs, first, second).is_won()
+}
+
+test "the winning run waits only if there are enough runners for a force to be the third out" {
+  expect wins_at_once(0, none, none) and wins_at_once(1, none, none)
+  expect wins_at_once(0, 125, none) and wins_at_once(0, none, 125)
+  expect not wins_at_once(2, none, none) and not wins_at_once(0, 125, 125)
+  expect not wins_at_once(1, 125, none) and not wins_at_once(1, none, 125)
+}
+
+test "a force for the third out cancels the run that would have won, even by a double play" {
+  outs = each(1, 2)
+  var bases = run_ahead_of_batter(outs, 125, none)
+  expect bases.put_out(1) and (outs == 2 or bases.put_out(0))
+  expect bases.outs == 3 and bases.runs() == 0 and not bases.is_won()
+}
+
+test "a run that was waiting wins as soon as the force is gone" {
+  var bases = run_ahead_of_batter(2, none, none)
+  while bases.is_forced(0) {
+    expect not bases.is_won()
+    bases.step()
+  }
+
+  expect bases.is_won()
+
+  // An out on the batter lifts the force, so there's no double play.
+  bases = run_ahead_of_batter(1, 125, none)
+  expect bases.put_out(0) and bases.is_won() and not bases.put_out(1)
+
+  bases = run_ahead_of_batter(2, none, 125)
+  bases.give_order(2, :send)
+  bases.step()
+  expect bases.put_out(2) and bases.outs == 3 and bases.is_won()
+}
+
+test "a runner who gets home while the winning run waits adds no run" {
+  var bases = ball_down(2, [none, 140, 140], runs_to_win: 1)
+  bases.give_order(0, :hold)
+  for who in [3, 2, 2] { bases.give_order(who, :send) }
+  bases.run(200)
+  bases.give_order(0, :send)
+  bases.run(100)
+  expect bases.is_won() and bases.fates() == [:safe(1), none, :home, :home]
+  expect bases.runs() == 1 and bases.has_scored(3) and not bases.has_scored(2)
 }
