@@ -1,6 +1,6 @@
 // Set plays, and a way to run them.
 import random
-import ./bases { Bases, Fate, Order, Origin, Outs }
+import ./bases { Bases, Fate, Order, Origin, Outs, RunsToWin }
 import ./fielders
 import ./hit { Hit }
 import ./play { Play }
@@ -16,10 +16,10 @@ pub data Cue { tick: Int, who: Origin, order: Order }
 pub fn at(tick: Int, who: Origin, order: Order) -> Cue { Cue { tick, who, order } }
 
 // Everyone has average legs and an average arm.
-pub fn set_up(hit: Hit, outs: Outs, occupied: [Int]) -> Play {
+pub fn set_up(hit: Hit, outs: Outs, occupied: [Int], runs_to_win: RunsToWin? = none) -> Play {
   var on_base: [runner.Speed?; 3] = [none; 3]
   for base in occupied { on_base[base - 1] = 132 }
-  Play.new(hit, Bases.new(outs, 132, on_base), [:average; 9])
+  Play.new(hit, Bases.new(outs, 132, on_base, runs_to_win), [:average; 9])
 }
 
 pub fn finish(take play: Play, cues: [Cue]) -> Play {
@@ -72,6 +72,33 @@ pub fn free_for_all(seed: Int) -> (Play, List<Cue>) {
   var cues = List.filled_by(4, who => at(hit.hang + rng.below(40), who, :send))
   if rng.chance(0.5) { cues.push(at(rng.below(70), 0, :turn_back)) }
   (set_up(hit, rng.below(3), [1, 2, 3]), cues)
+}
+
+// The same start, when this many runs would win the game.
+pub fn needing(runs: RunsToWin, start: Play) -> Play {
+  speeds = [0, 1, 2, 3].map(who => if start.bases.is_running(who) {
+    some(start.bases.runner(who).top_speed)
+  } else {
+    none
+  })
+
+  batter = start.bases.runner(0).top_speed
+  var arms: [fielders.Arm; 9] = [:average; 9]
+  for index, position in fielders.Position.all { arms[index] = start.defense.arm(position) }
+  Play.new(
+    start.hit,
+    Bases.new(start.bases.outs, batter, [speeds[1], speeds[2], speeds[3]], runs),
+    arms,
+  )
+}
+
+// One of the three kinds of random play above.
+pub fn any_play(seed: Int) -> (Play, List<Cue>) {
+  match seed % 3 {
+    0 => scramble(seed)
+    1 => dash_from_third(seed)
+    else => free_for_all(seed)
+  }
 }
 
 pub fn film(seed: Int) -> List<Play> {

@@ -79,7 +79,7 @@ pub fn Play.new(hit: Hit, bases: Bases, arms: [Arm; 9]) -> Play {
 pub fn Play.is_over(self) -> Bool {
   claim if result { @bases.is_settled() }
 
-  can_anyone_run = @bases.outs < 3 and [0, 1, 2, 3].any(who => @bases.is_running(who))
+  can_anyone_run = not @bases.is_cut_short() and [0, 1, 2, 3].any(who => @bases.is_running(who))
   @bases.is_settled() and (not can_anyone_run or @quiet_ticks >= time_to_call_time)
 }
 
@@ -235,6 +235,7 @@ pub fn Play.step(edit self) {
   if @is_over() { return }
   @tick += 1
   @move_runners()
+  if @bases.is_won() { return }
   @defense.step(@tick)
   @move_ball()
   if @ball is :held(grip) { @use_ball(grip) }
@@ -329,7 +330,7 @@ fn Play.use_ball(edit self, grip: Grip) {
 
   has_tagged = @make_outs(grip)
   if has_tagged { return @pause_after_tag(grip) }
-  if @bases.outs < 3 and @tick >= grip.until { @decide(grip) }
+  if not @bases.is_cut_short() and @tick >= grip.until { @decide(grip) }
 }
 
 // Lead runners come first, while the force on them still holds. Returns whether there was a tag.
@@ -343,10 +344,10 @@ fn Play.make_outs(edit self, grip: Grip) -> Bool {
     }
   }
 
-  // An out on a teammate behind saves nobody. Only a third out on one who's ahead does.
+  // An out on a teammate behind saves nobody. Only one ahead that ends the play does.
   claim every who in 0..4 {
     if is_exposed(old self, grip, who) and @bases.is_running(who) {
-      @bases.outs == 3 and @bases.entries[..who] == (old @bases).entries[..who]
+      @bases.is_cut_short() and @bases.entries[..who] == (old @bases).entries[..who]
     }
   }
 

@@ -1,6 +1,7 @@
 import ./bases { Outs }
 import ./helpers {
-  at, deep_fly, fates, film, finish, grounder_to_short, scramble, set_up, single_to_left,
+  any_play, at, deep_fly, fates, film, film_of, finish, grounder_to_short, needing, scramble,
+  set_up, single_to_left,
 }
 
 fn outs(play: Play) -> List<Out> {
@@ -399,4 +400,75 @@ test "a fielder in the outfield carries the ball in if nobody can cover the base
   play = finish(play, [])
   expect play.log.is_empty() and play.ball_point().is_in_infield()
   expect fates(play) == [:safe(1), none, none, none]
+}
+
+test "the winning run ends the play, before the batter can be tagged" {
+  cues = [at(0, 3, :send), at(0, 0, :send)]
+  expect fates(finish(set_up(single_to_left, 1, [3]), cues)) == [:out, none, none, :home]
+
+  won = finish(set_up(single_to_left, 1, [3], runs_to_win: 1), cues)
+  expect fates(won) == [:safe(1), none, none, :home] and won.bases.outs == 1
+  expect won.log.last() is some(Happening { tick, event: :scored(3), .. }) and tick == won.tick
+
+  var play = copy won
+  play.give_order(0, :turn_back)
+  play.give_order_to_all(:send)
+  play.step()
+  expect play == won
+}
+
+// Tries every order in which the remaining runners could be put out.
+fn could_be_forced_last(running: [Bool; 4], frame: Play, outs_so_far: Int) -> Bool {
+  outs_so_far < 3 and [0, 1, 2, 3].any(who => {
+    var rest = copy running
+    rest[who] = false
+    is_forced = running[..who].all(is_running => is_running)
+      and frame.bases.runner(who).spot < (who + 1) * 9000
+    running[who]
+      and if outs_so_far == 2 {
+        is_forced
+      } else {
+        could_be_forced_last(rest, frame, outs_so_far + 1)
+      }
+  })
+}
+
+// Whether a play with no score has these runs in, beyond the reach of any force.
+fn has_runs_for_good(frame: Play, runs: Int) -> Bool {
+  var running = [false; 4]
+  for who in 0..4 { running[who] = frame.bases.is_running(who) }
+  frame.bases.runs() >= runs and not could_be_forced_last(running, frame, frame.bases.outs)
+}
+
+fn timed_events(play: Play) -> List<(Size, Event)> { play.log.map(each => (each.tick, each.event)) }
+
+// Everything but the score.
+fn is_same_on_field(one: Play, other: Play) -> Bool {
+  Play { ..one, bases: other.bases } == other
+    and one.bases.entries == other.bases.entries
+    and one.bases.outs == other.bases.outs
+}
+
+test "a play goes as it would with no score, up to the moment that its winning run is certain" {
+  (start, cues) = any_play(each(0..900))
+  in_full = film_of(start, cues)
+  ending = in_full[in_full.size - 1]
+  for runs in 1..=2 {
+    frames = film_of(needing(runs, start), cues)
+    last = frames[frames.size - 1]
+    expect last.bases.is_won() == (ending.bases.runs() >= runs)
+    expect last.bases.runs() == min(ending.bases.runs(), runs)
+    expect last.tick
+      == (in_full.find_where(frame => has_runs_for_good(frame, runs)) else ending.tick)
+    expect frames.all(frame => frame.bases.is_won() or is_same_on_field(frame, in_full[frame.tick]))
+    if not last.bases.is_won() { continue }
+
+    // The last tick is cut off at whatever won the game.
+    expect timed_events(last) == timed_events(ending)[..last.log.size]
+    told_last = last.log.last() else panic("there was a run")
+    if told_last.tick == last.tick and told_last.event is :put_out(_, _, _) { continue }
+    before = frames[last.tick - 1]
+    expect last.ball == before.ball and last.defense == before.defense
+    expect last.bases.outs == before.bases.outs
+  }
 }
