@@ -3,7 +3,7 @@ import ./bases { Bases, Origin }
 import ./choice { Race }
 import ./field { base_name, to_base }
 import ./fielders { Position, Throw }
-import ./play { Event, Happening, Out, Play }
+import ./play { Event, Grip, Happening, Out, Play }
 import ./runner { Base, Spot, leg, ticks_per_second }
 
 // The runners' names, by where they began the play.
@@ -21,7 +21,9 @@ pub fn story(play: Play, names: Names) -> List<Line> {
   var lines: List<Line> = [Line { tick: 0, text: "{names[0]} hits {play.hit.description()}." }]
   for index, happening in play.log {
     var text = capitalized(unmade_throw(play, happening) else sentence(happening.event, names))
-    if not play.bases.ended_by_force and decoy(play.log[..index], happening) is some(who) {
+    if happening.event is :scored(scorer)
+        and play.bases.has_scored(scorer)
+        and decoy(play.log[..index], happening) is some(who) {
       text.add(" {names[who]} drew the defense away.")
     }
 
@@ -34,7 +36,8 @@ pub fn story(play: Play, names: Names) -> List<Line> {
 // A throw is logged when its wind-up starts, so the play can end before the ball is let go.
 fn unmade_throw(play: Play, happening: Happening) -> Text? {
   :threw(by, throw, _, _) = happening.event else return none
-  is_too_late = play.is_over() and happening.tick + throw.wind_up > play.tick
+  :held(Grip { plan: :wind_up(_), until, .. }) = play.ball else return none
+  is_too_late = play.is_over() and happening.tick + throw.wind_up == until
   if is_too_late { "{by.title} winds up for a throw that's never made." } else { none }
 }
 
@@ -64,17 +67,19 @@ pub fn summary(play: Play, names: Names) -> Text {
   for who in reverse 0..4 {
     fate = play.bases.fate(who) else continue
     sentences.push(match fate {
-      // The third out can catch a runner anywhere, and not only on the base that they're assigned.
-      :safe(_) if play.bases.outs == 3 => "{names[who]} is left on base."
+      // A third out or a win can catch a runner anywhere, and not only on their assigned base.
+      :safe(_) if play.bases.is_cut_short() => "{names[who]} is left on base."
       :safe(base) => "{names[who]} is safe at {base_name(base)}."
       :out => "{names[who]} is out."
       :home if play.bases.ended_by_force =>
         "{names[who]} is home, but a force for the third out cancels the run."
+      :home if not play.bases.has_scored(who) => "{names[who]} is home, but after the winning run."
       :home => "{names[who]} is home."
     })
   }
 
   sentences.push(outcome(play.bases))
+  if play.bases.is_won() { sentences.push("That wins the game.") }
   sentences.join(" ")
 }
 

@@ -1,7 +1,7 @@
 import ./field
 import ./helpers {
-  at, dash_from_third, deep_fly, film, film_of, finish, free_for_all, grounder_to_short, scramble,
-  set_up, single_to_left,
+  any_play, at, dash_from_third, deep_fly, film, film_of, finish, free_for_all, grounder_to_short,
+  needing, scramble, set_up, single_to_left, two_home_before_force,
 }
 import ./hit { Hit }
 
@@ -317,4 +317,49 @@ test "the summary names only a base that the runner is standing on, and none aft
 
 test "a chase names the runner who is chased" {
   expect sentence(:chased(:third, 2), names()) == "the third baseman runs at Cy."
+}
+
+test "a winning run" {
+  play = finish(set_up(single_to_left, 1, [3], runs_to_win: 1), [at(0, 3, :send), at(0, 0, :send)])
+  expect summary(play, names())
+    == "Dot is home. Abe is left on base. 1 run, one out. That wins the game."
+  expect outcome(play.bases) == "1 run, one out."
+}
+
+test "a run that would have won is told just as any other that a force cancels" {
+  (start, cues) = (set_up(single_to_left, 2, [3]), [at(0, 3, :send), at(40, 0, :hold)])
+  play = finish(needing(1, start), cues)
+  expect told(play) == told(finish(start, cues)) and told(play).contains("cancels the run")
+}
+
+test "a runner who follows the winning run home while it waits on a force" {
+  expect told(two_home_before_force()) == """
+    Abe hits a deep drive to left center.
+    Dot crosses the plate!
+    The center fielder picks it up.
+    With no play on anyone, the center fielder relays to third.
+    Cy crosses the plate!
+    Dot is home. Cy is home, but after the winning run. Bo is left on base. Abe is left on base. 1 run, two out. That wins the game.
+    """
+}
+
+test "a play that could win has just the throws that were made, and says so only if it won" {
+  (start, cues) = any_play(each(0..1500))
+  frames = film_of(needing(1, start), cues)
+  play = frames[frames.size - 1]
+  lines = story(play, names())
+  expect touches_told(lines) == touches_seen(frames)
+  expect lines.count(line => line.text.contains("drew the defense")) <= play.bases.runs()
+
+  text = summary(play, names())
+  if play.bases.runs() == 0 {
+    expect told(play) == told(finish(start, cues))
+    return
+  }
+
+  expect text.ends_with(" 1 run, {outs_phrase(play.bases.outs)}. That wins the game.")
+  expect text.count(" is home.") == 1
+  for who, name in names() {
+    expect text.contains("{name} is left on base.") == play.bases.is_running(who)
+  }
 }

@@ -64,9 +64,9 @@ fn status(play: Play, who: Origin) -> Run {
   bases = play.bases
   (text, style): (Text, Style) = match bases.entries[who].status {
     :out => ("OUT", urgent)
-    :home if bases.ended_by_force => ("Home, but no run", dim)
+    :home if not bases.has_scored(who) => ("Home, but no run", dim)
     :home => ("HOME", Style { color: :green, bold: true })
-    _ if bases.outs == 3 => ("Left on base", dim)
+    _ if bases.is_cut_short() => ("Left on base", dim)
     _ if play.tick == 0 and who == 0 => ("At bat", Style {})
     _ if bases.entries[who].must_tag_up => ("MUST RETURN to {base_name(who)}", urgent)
     _ if is_short_of_force(bases, who) =>

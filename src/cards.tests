@@ -1,4 +1,4 @@
-import ./helpers { deep_fly, grounder_to_short, set_up, single_to_left }
+import ./helpers { deep_fly, grounder_to_short, set_up, single_to_left, two_home_before_force }
 
 fn Play.run(edit self, ticks: Int) {
   for _ in 0..ticks { @step() }
@@ -59,4 +59,14 @@ test "a forced runner who is sent farther shows how far" {
   play.run(10)
   play.give_order(1, :send)
   expect said(play, 1) == "Going to third"
+}
+
+test "after a win, the cards say who is left on base, and whose run came too late" {
+  var play = set_up(single_to_left, 0, [2, 3], runs_to_win: 1)
+  play.give_order(3, :send)
+  play.run(200)
+  expect [3, 2, 0].map(who => said(play, who)) == ["HOME", "Left on base", "Left on base"]
+
+  play = two_home_before_force()
+  expect [3, 2, 1].map(who => said(play, who)) == ["HOME", "Home, but no run", "Left on base"]
 }

@@ -35,6 +35,16 @@ pub fn finish(take play: Play, cues: [Cue]) -> Play {
   play
 }
 
+// One run would win, with two out. Two are home before the runner from first gets to second.
+pub fn two_home_before_force() -> Play {
+  gapper = Hit { kind: :drive, angle: -14.0, carry: 370.0, hang: 85, roll: 2.6 }
+  finish(set_up(gapper, 2, [1, 2, 3], runs_to_win: 1), [
+    at(0, 3, :send),
+    at(0, 2, :send),
+    at(0, 2, :send),
+  ])
+}
+
 pub fn fates(play: Play) -> List<Fate?> { [0, 1, 2, 3].map(who => play.bases.fate(who)) }
 
 // A random play, and up to half a minute of random orders for it.
