@@ -1,6 +1,6 @@
 // A game: the last three innings, in which the player has a lead to overcome.
 import random { Rng }
-import ./bases { Bases, Outs }
+import ./bases { Bases, Outs, RunsToWin }
 import ./fielders { Arm, Position }
 import ./hit { Hit }
 import ./play { Play }
@@ -26,14 +26,21 @@ pub table Player | title: Str | speed: Speed {
 }
 
 // All that decides how a play goes, apart from the orders.
-pub data Setup { batter: Player, on_base: [Player?; 3], outs: Outs, arms: [Arm; 9], hit: Hit }
+pub data Setup {
+  batter: Player,
+  on_base: [Player?; 3],
+  outs: Outs,
+  arms: [Arm; 9],
+  hit: Hit,
+  runs_to_win: RunsToWin?,
+}
 
 pub fn Setup.players(self) -> [Player?; 4] { [@batter, @on_base[0], @on_base[1], @on_base[2]] }
 
 // The play as the ball leaves the bat.
 pub fn Setup.start(self) -> Play {
   [first, second, third] = @on_base
-  bases = Bases.new(@outs, @batter.speed, [first?.speed, second?.speed, third?.speed])
+  bases = Bases.new(@outs, @batter.speed, [first?.speed, second?.speed, third?.speed], @runs_to_win)
   Play.new(@hit, bases, @arms)
 }
 
@@ -88,7 +95,14 @@ pub fn Game.players(self) -> [Player?; 4] { [@batter, @on_base[0], @on_base[1], 
 
 // The coming play's situation, with this hit.
 pub fn Game.setup(self, hit: Hit) -> Setup {
-  Setup { batter: @batter, on_base: @on_base, outs: @outs, arms: @arms, hit }
+  Setup {
+    batter: @batter,
+    on_base: @on_base,
+    outs: @outs,
+    arms: @arms,
+    hit,
+    runs_to_win: visitors_runs + 1 - @runs,
+  }
 }
 
 pub fn Game.next_play(edit self) -> Play {
@@ -115,9 +129,11 @@ pub fn Game.next_play(edit self) -> Play {
 pub fn Game.score(edit self, play: Play) {
   require play.is_over() and @result is none
 
-  // Each runner who got home is a run, unless the third out was a force.
+  // Each runner who got home is a run, up to the winning one, unless the third out was a force.
   spec got_home = play.bases.entries.count(entry => entry.status is :home)
-  claim @runs == old @runs + if play.bases.ended_by_force { 0 } else { got_home }
+  claim @runs
+    == old @runs
+      + if play.bases.ended_by_force { 0 } else { min(got_home, play.bases.runs_to_win else 4) }
 
   // The game is won as soon as the lead is taken, and is otherwise played to the last out.
   spec is_last_out = old @inning == 9 and play.bases.outs == 3

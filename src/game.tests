@@ -37,7 +37,7 @@ test "running well wins far more games than standing still or running blindly" {
 
 test "a game ends at the go-ahead run, or after the last out of the ninth" {
   game = played(each(0..30), play => shrewd(play))
-  expect (game.result == :won) == (game.runs > visitors_runs)
+  expect (game.result == :won) == (game.runs == 8) and game.runs <= 8
   expect (game.result == :tied) == (game.runs == visitors_runs)
   expect game.result == :won or (game.inning == 9 and game.outs == 3)
 }

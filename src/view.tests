@@ -620,7 +620,7 @@ test "each play of a game loads as it began, and its account says how it went" {
     (start, names) = (rig.app.play, rig.app.names())
     _ = rig.press(" tt")
     _ = rig.finish_play()
-    summary = account.summary(rig.app.play, names)
+    summary = account.summary(rig.app.play, names).trim_suffix(" That wins the game.")
     plays.push((start, names, summary.split_text(". ").last() else panic("it's blank")))
     _ = rig.press(" ")
   }
@@ -883,4 +883,126 @@ test "every key of practice before the first swing leaves the whole game as it w
   expect rig.app.phase is :live and rig.press("p") == undisturbed.press("")
   while undisturbed.app.phase is :ready { expect rig.read_account() == undisturbed.read_account() }
   expect rig.press("") == undisturbed.press("") and rig.press("").contains("Seed 3 ")
+}
+
+// Swings, and presses these keys at `time` if the play lasts that long. Returns its account.
+fn Rig.play_with(edit self, keys: Str, time: Duration) -> Text {
+  @run_until(0s)
+  while @app.phase is :live and @app.play.tick < time.ms() / 50 { @app.tick() }
+  _ = @press(keys)
+  @finish_play()
+}
+
+// A game that's ready for its nth play, after one T at `time` in each of the others.
+fn before_play(seed: Int, nth: Int, time: Duration) -> Rig {
+  var rig = Rig.new(seed)
+  for _ in 1..nth {
+    expect not rig.play_with("t", time).contains("wins the game")
+    _ = rig.press(" ")
+  }
+
+  rig
+}
+
+fn Rig.clock(self) -> Text { account.seconds(@app.play.tick) }
+
+test "the winning run ends a play in the seventh, in the middle of a wind-up" {
+  var rig = before_play(125, 10, 3s)
+  rig.run_until(3s)
+  _ = rig.press("t")
+  while rig.app.phase is :live { rig.app.tick() }
+  expect rig.clock() == "3.90s"
+  expect rig.cards_after("") == ["HOME", "Left on base", "OUT", "Left on base"]
+  screen = rig.press("")
+  expect screen.contains(board(8, 7, 2))
+  expect screen.lines()[21..23].map(row => row.trim()) == [
+    "The shortstop winds up for a throw that's never made.",
+    "Walsh crosses the plate! Ruiz drew the defense away.",
+  ]
+
+  // While the end of the play stays in view, neither time nor keys change it.
+  rig.wait(10)
+  expect rig.press("tqxb") == screen
+
+  told = rig.finish_play()
+  expect told.contains(board(8, 7, 2).words().list().join(" "))
+  expect told.contains(
+    "Walsh is home. Ruiz is left on base. Okafor is out. Tanaka is left on base. 1 run, two out. That wins the game."
+  )
+  expect rig.press(" ").contains("You win, 8 to 7!")
+}
+
+test "nobody scores or is put out after the winning run" {
+  (seed, nth, time, keys, end, ending) = each(
+    (
+      4,
+      14,
+      2s,
+      "tt",
+      "6.05s",
+      "Boone is home. Novak is left on base. Diaz is left on base. Haddad is left on base. 1 run, nobody out.",
+    ),
+    (
+      4,
+      13,
+      2s,
+      "tt",
+      "7.90s",
+      "Tanaka is home. Boone is home. Novak is left on base. Diaz is out. 2 runs, one out.",
+    ),
+    (
+      204,
+      13,
+      2s,
+      "t",
+      "4.05s",
+      "Tanaka is home. Boone is left on base. Novak is out. Diaz is left on base. 1 run, one out.",
+    ),
+    (
+      287,
+      13,
+      4s,
+      "t",
+      "7.85s",
+      "Tanaka is home. Boone is left on base. Diaz is out. 1 run, two out.",
+    ),
+    (
+      135,
+      14,
+      2s,
+      "t",
+      "6.05s",
+      "Boone is home. Diaz is left on base. Haddad is left on base. 1 run, two out.",
+    ),
+  )
+  var rig = before_play(seed, nth, time)
+  expect rig.play_with(keys, time).contains("{ending} That wins the game.") and rig.clock() == end
+  expect rig.press(" ").contains("You win, 8 to 7!")
+}
+
+test "the tying run doesn't end a play, or the game" {
+  var rig = before_play(4, 13, 2s)
+  told = rig.play_with("t", 2s)
+  expect told.contains("4.00s Tanaka crosses the plate!") and not told.contains("wins the game")
+  expect told.contains(
+    "Tanaka is home. Boone is safe at third. Novak is safe at second. Diaz is safe at first. 1 run, nobody out."
+  )
+  expect rig.press(" ").contains("Haddad steps up") and rig.app.runs() == 7
+}
+
+// In seed 2's twelfth play, the game is tied with two out. Ruiz crosses the plate at 3.60s, before
+// Novak can get to first.
+test "with two out, the eighth run wins only once no force can cancel it" {
+  var rig = before_play(2, 12, 0s)
+  _ = rig.press(" t")
+  var held_up = Rig { app: rig.app, session: ui.Session.new((80, 24)) }
+  rig.run_until(3600ms)
+  screen = rig.press("")
+  expect screen.contains("Ruiz crosses the plate!") and screen.contains(" You 7 ")
+  expect rig.finish_play().contains("1 run, two out. That wins the game.")
+    and rig.clock() == "3.90s"
+
+  told = held_up.play_with("a", 2s)
+  expect told.contains("Ruiz is home, but a force for the third out cancels the run.")
+  expect not told.contains("wins the game") and held_up.app.runs() == 7
 }
