@@ -208,7 +208,25 @@ test "a try ends as the game would with the orders that stand, however often it 
     in_game.proceed()
   }
 
-  if in_game.phase is :final { return }
+  if in_game.phase is not :final { check_random_try(in_game, edit rng) }
+}
+
+test "so does a try that can win the game" (style: Int) {
+  var in_game = App.new(4), rng = random.new(style)
+  in_game.toggle_guide()
+  while in_game.game.runs < 6 + style.floor_mod(2) {
+    in_game.proceed()
+    while in_game.phase is :live and in_game.play.tick < 40 { in_game.tick() }
+    in_game.give_order_to_all(:send)
+    in_game.run_to_account()
+    in_game.proceed()
+  }
+
+  check_random_try(in_game, edit rng)
+}
+
+// Tries the game's coming play with random orders and U's, and then plays it with those that stand.
+fn check_random_try(take in_game: App, edit rng: random.Rng) {
   var app = copy in_game, standing = List<Given>()
   app.run_to_account()
   app.toggle_practice()

@@ -29,7 +29,8 @@ pub type Practice {
 pub fn Practice.new(seed: Int, game: Game, take finished: List<Finished>) -> Practice {
   // The game's own generators are never drawn from, so its hits are neither used up nor shown.
   var hit_rng = random.stream(seed, 2 + finished.size)
-  setup = finished.last()?.setup else game.setup(Hit.random(edit hit_rng))
+  setup = finished.last()?.setup
+    else Setup { ..game.setup(Hit.random(edit hit_rng)), runs_to_win: none }
   Practice { hit_rng, loaded: Size.of(finished.size - 1), finished, setup }
 }
 
@@ -50,6 +51,11 @@ pub fn Practice.change(edit self, change: Change) {
     :turn(steps) => if Direction.of(direction + steps) is some(turned) { @deal(kind, turned) }
     :another_hit => @deal(kind, direction)
   }
+
+  // Only the loaded play's own set-up has a score, which comes back if the changes are undone.
+  own = @finished[@loaded else return].setup
+  is_own = own == Setup { ..@setup, runs_to_win: own.runs_to_win }
+  @setup.runs_to_win = if is_own { own.runs_to_win } else { none }
 }
 
 fn Practice.deal(edit self, kind: Kind, direction: Direction) {

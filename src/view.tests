@@ -1006,3 +1006,62 @@ test "with two out, the eighth run wins only once no force can cancel it" {
   expect told.contains("Ruiz is home, but a force for the third out cancels the run.")
   expect not told.contains("wins the game") and held_up.app.runs() == 7
 }
+
+const boone_wins =
+  "Boone is home. Diaz is left on base. Haddad is left on base. 1 run, two out. That wins the game."
+
+// The set-up of the play that won seed 135's game, opened from the final screen.
+fn practicing_winning_play() -> Rig {
+  var rig = before_play(135, 14, 2s)
+  _ = rig.play_with("t", 2s)
+  expect rig.press(" ").contains("Final score") and rig.press("p").contains("Play 14 of 14")
+  rig
+}
+
+test "a try of the winning play wins in the same way, and U takes the win back" {
+  var rig = practicing_winning_play()
+  told = rig.play_with("t", 2s)
+  expect told.contains("{boone_wins} In the game: 1 run, two out. ╰") and rig.clock() == "6.05s"
+
+  expect rig.press("u").contains("Clock 5.05s") and rig.app.phase is :paused
+  expect rig.cards_after("")[0] == "Going home"
+  if each(true, false) {
+    _ = rig.press(" ")
+    expect rig.finish_play() == told
+  } else {
+    _ = rig.press("b ")
+    expect not rig.finish_play().contains("wins the game")
+  }
+}
+
+test "a changed set-up has no score and plays out in full, until it's changed back" {
+  var rig = practicing_winning_play()
+  _ = rig.press("o")
+  told = rig.play_with("t", 2s)
+  expect told.contains(
+    "Boone is home. Diaz is safe at second. Haddad is safe at first. 1 run, nobody out. ╰"
+  )
+  expect rig.clock() == "10.25s"
+
+  _ = rig.press(each(" oo", " []", " n[]"))
+  expect rig.play_with("t", 2s).contains(boone_wins)
+}
+
+test "no other set-up has a score, whichever key made it" {
+  var rig = practicing_winning_play()
+  _ = rig.press(each("1", "2", "3", "o", "k", "n", left_key))
+  expect rig.app.play.bases.runs_to_win is none
+
+  rig = Rig.new(135)
+  _ = rig.press("p")
+  expect rig.app.play.bases.runs_to_win is none
+}
+
+test "a try of an earlier play needs as many runs as that play did" {
+  var rig = before_play(4, 14, 2s)
+  _ = rig.press("p")
+  expect rig.play_with("tt", 2s)
+    .contains("2 runs, one out. That wins the game. In the game: 1 run, nobody out. ╰")
+  expect rig.clock() == "7.90s"
+  expect rig.press("p").contains("Haddad steps up") and rig.app.runs() == 7
+}
