@@ -388,13 +388,16 @@ fn Bases.is_at_rest(self, who: Origin) -> Bool {
     or (@is_safe(who) and runner.last_base() < 4 and runner.goal == runner.last_base())
 }
 
-pub fn Bases.runs(self) -> Size { [0, 1, 2, 3].count(who => @has_scored(who)) }
+// A runner who follows the winning run home, while that waits on a force, adds nothing.
+pub fn Bases.runs(self) -> Size {
+  if @ended_by_force { return 0 }
+  min(@entries.count(entry => entry.status is :home), @runs_to_win else 4)
+}
 
-// Whether the runner is home with a run that counts. One who follows the winning run home, while
-// that waits on a force, adds nothing.
+// Whether the runner is home with a run that counts.
 pub fn Bases.has_scored(self, who: Origin) -> Bool {
   home_ahead = @entries[who + 1..].count(entry => entry.status is :home)
-  @entries[who].status is :home and not @ended_by_force and home_ahead < (@runs_to_win else 4)
+  @entries[who].status is :home and home_ahead < @runs()
 }
 
 // How the play ended for a runner, or none if nobody began there.
