@@ -45,6 +45,7 @@ pub type Bases {
     any who in 0..4 { @entries[who].status is :out }
   }
   claim if @ended_by_force { @outs == 3 }
+  claim if @flight is :caught { @entries[0].status is :out }
   // A tag-up is owed only after a catch, and only until the runner is back on the base.
   claim every who in 0..4 {
     if @entries[who].must_tag_up { @flight is :caught and @entries[who].runner.spot > who * leg }
@@ -93,6 +94,21 @@ pub type Bases {
   // Nothing changes the score after the third out.
   claim every method {
     if old @outs == 3 { @outs == 3 and @runs() == (old self).runs() }
+  }
+  claim every method { @runs_to_win == old @runs_to_win }
+  // Once the game is won, nobody moves, scores or is put out.
+  claim every method {
+    if (old self).is_won() {
+      @is_won()
+        and @outs == old @outs
+        and every who in 0..4 { is_only_redirected((old @entries)[who], @entries[who]) }
+    }
+  }
+  // A run that no longer waits on a force could never have been canceled, had the play gone on.
+  claim every method {
+    if old @flight != :in_air and not (old self).can_end_by_force() {
+      not @can_end_by_force() and @ended_by_force == old @ended_by_force
+    }
   }
 
 spec fn runners_out(entries: [Entry; 4]) -> Int { entries.count(entry => entry.status is :out) }
@@ -364,7 +380,19 @@ pub fn Bases.put_out(edit self, who: Origin) -> Bool {
 }
 
 // The winning run has to wait for as long as a force could cancel it.
-pub fn Bases.is_won(self) -> Bool { @runs_to_win == @runs() and not @can_end_by_force() }
+pub fn Bases.is_won(self) -> Bool {
+  spec has_the_runs = @runs_to_win is some(needed)
+    and not @ended_by_force
+    and @entries.count(entry => entry.status is :home) >= needed
+  spec still_running = @entries.count(entry => entry.status is :running)
+  spec is_anyone_forced = any who in 0..4 { must_advance(@entries, who) }
+  claim if result { has_the_runs and not (@outs == 2 and is_anyone_forced) }
+  claim if has_the_runs and (not is_anyone_forced or @outs == 3 or @outs + still_running < 3) {
+    result
+  }
+
+  @runs_to_win == @runs() and not @can_end_by_force()
+}
 
 // Whether a force could still make the third out. An out behind a runner lifts their force, so the
 // outs before theirs would have to be on teammates ahead.

@@ -108,8 +108,8 @@ pub fn Game.setup(self, hit: Hit) -> Setup {
 pub fn Game.next_play(edit self) -> Play {
   require @result is none
 
-  // The play has this game's outs, each player's own legs and each fielder's own arm.
-  claim result.bases.outs == @outs
+  // The play has this game's outs and score, each player's own legs and each fielder's own arm.
+  claim result.bases.outs == @outs and result.bases.runs_to_win == 8 - @runs
   claim every who in 0..4 {
     match @players()[who] {
       some(player) =>
@@ -140,6 +140,11 @@ pub fn Game.score(edit self, play: Play) {
   claim (@result == :won) == (@runs > visitors_runs)
   claim (@result == :tied) == (is_last_out and @runs == visitors_runs)
   claim (@result == :lost) == (is_last_out and @runs < visitors_runs)
+
+  // A play that knew the score wins the game exactly when it says so, and then by one run.
+  claim if play.bases.runs_to_win == 8 - old @runs {
+    @runs <= 8 and (@result == :won) == play.bases.is_won()
+  }
 
   // How a play turns out has no effect on the hits that are still to come.
   claim identical(@hit_rng, old @hit_rng)

@@ -78,12 +78,16 @@ pub fn Play.new(hit: Hit, bases: Bases, arms: [Arm; 9]) -> Play {
 // The umpire waits a moment after the ball is back in the infield, in case anyone wants to run.
 pub fn Play.is_over(self) -> Bool {
   claim if result { @bases.is_settled() }
+  claim if @bases.is_won() { result }
 
   can_anyone_run = not @bases.is_cut_short() and [0, 1, 2, 3].any(who => @bases.is_running(who))
   @bases.is_settled() and (not can_anyone_run or @quiet_ticks >= time_to_call_time)
 }
 
 pub fn Play.after(take self, move: Move) -> Play {
+  // Once the game is won, nothing more happens on the field.
+  claim if (old @bases).is_won() { identical(result, old self) }
+
   match move {
     :step => @step()
     :order(who, order) => @give_order(who, order)
