@@ -386,7 +386,10 @@ pub fn Bases.is_won(self) -> Bool {
     and @entries.count(entry => entry.status is :home) >= needed
   spec still_running = @entries.count(entry => entry.status is :running)
   spec is_anyone_forced = any who in 0..4 { must_advance(@entries, who) }
-  claim if result { has_the_runs and not (@outs == 2 and is_anyone_forced) }
+  claim if result {
+    has_the_runs and not @can_end_by_force() and not (@outs == 2 and is_anyone_forced)
+  }
+
   claim if has_the_runs and (not is_anyone_forced or @outs == 3 or @outs + still_running < 3) {
     result
   }
