@@ -40,3 +40,38 @@ seconds, and 8 had an out in the meantime. Holding the batter makes it worse. Ea
   retired. That wins the game."
 
 Waiting only with two out would end the first two. The third has two out as the run crosses.
+
+## 2027-01-09, at 49e792c
+A second look, where the review above didn't go. Times are the play's own, and no orders are given
+except those named.
+
+### What I tried
+- 300,000 first plays with random use of all fifteen order keys, comparing the account with what the
+  fielder with the ball was doing at each tick. Every play ended, and every line fitted under the park.
+- README.md's tip of a rundown with a runner on third, in 5,428 plays. It scored him in 2,354.
+- The gap that a fielder who's winding up makes no outs. It only helps the player, and nobody scored
+  past one who stood at the plate. A wind-up lasted a second or more in 59 of the 300,000 plays.
+- The park at six sizes, through 250 plays. The ball never left the picture. A runner or a fielder's
+  label is sometimes covered by something else in the same place.
+- Scrolling long accounts, after 400 random mixes of P, the guide, Tab, arrows and a terminal that's
+  too small. They always scrolled.
+- The built program with SIGTERM, SIGINT, SIGQUIT, Ctrl-C, a closed terminal, one that stops reading,
+  no terminal, a paste, invalid UTF-8, function keys, NO_COLOR and TERM=dumb. It never hung or
+  panicked, and it put the terminal back whenever there still was one.
+
+### Bugs
+**1. The credit for drawing the defense overlooks a chase that began over four seconds before the
+run.** Only the account's words are wrong, and never the score. NOTES.md gives the credit "if the
+fielders went after them, and not the scorer, in the four seconds before it". If that's meant to count
+only the moment when a chase starts, NOTES.md should say so, but a real decoy then goes unmentioned.
+- Input: seed 117, first play. Q at 4.00s, and E at 4.50s.
+- Right answer: "Ruiz crosses the plate! Tanaka drew the defense away." at 8.10s. The shortstop runs at
+  Tanaka from 4.05s until he tags him at 6.15s, which is two of those four seconds, and nobody goes
+  after Ruiz. The chase did buy the run: without the Q, Ruiz is tagged out at 7.45s.
+- What it did: "Ruiz crosses the plate!" and no more. It left out such a credit 171 times in the
+  300,000 plays.
+- It also goes the other way, 244 times. Seed 409, first play, with R at 0.10s, F at 3.00s and T at
+  11.20s, says "Tanaka drew the defense away." of Ruiz's run at 11.90s. But the shortstop ran at Ruiz
+  himself from 6.65s to 11.25s, so by that rule nobody gets the credit.
+
+The bug in the review above, of a runner who overruns the base that they're held on, is still there.
