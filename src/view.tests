@@ -1065,3 +1065,39 @@ test "a try of an earlier play needs as many runs as that play did" {
   expect rig.clock() == "7.90s"
   expect rig.press("p").contains("Haddad steps up") and rig.app.runs() == 7
 }
+
+// Runs the play on to each time in turn, and presses its keys.
+fn Rig.press_at(edit self, cues: [(Duration, Str)]) {
+  for (time, keys) in cues {
+    @run_until(time)
+    _ = @press(keys)
+  }
+}
+
+// In seed 34, Okafor is on his way to third, and will touch second at 5.90s.
+fn rounding_second() -> Rig {
+  var rig = Rig.new(34)
+  rig.press_at([(500ms, "w"), (3500ms, "s"), (5150ms, "ww")])
+  rig
+}
+
+test "a runner who's held or turned back just as he touches a base stays on it" {
+  var rig = rounding_second()
+  rig.press_at([(each(5850ms, 5900ms), each("s", "g", "x", "b"))])
+  rig.run_until(5950ms)
+  while rig.app.phase is :live {
+    expect rig.app.play.bases.runner(1).spot == 18_000 and rig.cards_after("")[1] == "On second"
+    rig.app.tick()
+  }
+
+  expect rig.clock() == "6.70s"
+  expect rig.finish_play().contains(
+    "Ruiz is safe at third. Okafor is safe at second. Tanaka is safe at first. No runs, nobody out."
+  )
+}
+
+test "a runner who's held just past a base still takes time to stop" {
+  var rig = rounding_second()
+  expect rig.play_with("s", 5950ms)
+    .contains("7.50s Okafor is tagged out at second by the shortstop.")
+}
