@@ -91,6 +91,12 @@ pub type Bases {
       }
     }
   }
+  // However fast a runner came to a base, they leave it only toward the one that they're bound for.
+  claim every method {
+    every who in 0..4 {
+      is_base_left_on_purpose((old @entries)[who].runner, @entries[who].runner)
+    }
+  }
   // Nothing changes the score after the third out.
   claim every method {
     if old @outs == 3 { @outs == 3 and @runs() == (old self).runs() }
@@ -123,6 +129,12 @@ spec fn is_velocity_earned(before: Runner, after: Runner) -> Bool {
   (after.spot == before.spot and after.velocity == before.velocity)
     or after.velocity == after.spot - before.spot
     or (after.velocity == 0 and after.spot % leg == 0)
+}
+
+spec fn is_base_left_on_purpose(before: Runner, after: Runner) -> Bool {
+  if before.spot % leg != 0 or after.spot == before.spot { return true }
+  goal = before.goal else return false
+  if after.spot > before.spot { goal * leg > before.spot } else { goal * leg < before.spot }
 }
 
 // What can become of a runner in one move: nobody appears, vanishes or comes back, nobody's legs

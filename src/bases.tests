@@ -249,3 +249,35 @@ test "a runner who gets home while the winning run waits adds no run" {
   expect bases.is_won() and bases.fates() == [:safe(1), none, :home, :home]
   expect bases.runs() == 1 and bases.has_scored(3) and not bases.has_scored(2)
 }
+
+// Under a fly, the runner from first is touching second, on the way to third or back to first.
+fn crossing_second(velocity: Int) -> Bases {
+  var bases = Bases.new(0, 125, [150, none, none])
+  goal = if velocity > 0 { 3 } else { 1 }
+  bases.entries[1].runner = Runner { top_speed: 150, spot: 2 * leg, velocity, goal }
+  bases
+}
+
+test "a runner who's touching a base goes past it only if bound for one beyond it" {
+  velocity = each(9..=150) * each(1, -1)
+  var bases = crossing_second(velocity)
+  match each(0..6) {
+    0 => bases.give_order(1, :send)
+    1 => bases.give_order(1, :hold)
+    2 => bases.give_order(1, :turn_back)
+    3 => bases.catch_ball()
+    4 => bases.land_ball()
+    else => {}
+  }
+
+  goal = bases.runner(1).goal else panic("nobody pulls up on a base without keeping it")
+  bases.step()
+  if (goal - 2) * velocity > 0 {
+    expect (bases.runner(1).spot - 2 * leg - velocity).abs() <= acceleration
+  } else {
+    expect bases.runner(1).spot == 2 * leg and bases.runner(1).velocity == 0
+  }
+
+  bases.run(200)
+  expect bases.runner(1).spot == goal * leg
+}

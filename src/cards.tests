@@ -1,4 +1,7 @@
-import ./helpers { deep_fly, grounder_to_short, set_up, single_to_left, two_home_before_force }
+import ./bases { Order }
+import ./helpers {
+  deep_fly, grounder_to_short, scramble, set_up, single_to_left, two_home_before_force,
+}
 
 fn Play.run(edit self, ticks: Int) {
   for _ in 0..ticks { @step() }
@@ -69,4 +72,30 @@ test "after a win, the cards say who is left on base, and whose run came too lat
 
   play = two_home_before_force()
   expect [3, 2, 1].map(who => said(play, who)) == ["HOME", "Home, but no run", "Left on base"]
+}
+
+// Each runner is given `order` whenever they touch a base at speed, which random orders seldom hit.
+test "a runner who's said to be on a base stays until sent, turned back, forced or tagging up" {
+  (start, cues) = scramble(each(0..1500))
+  order = each(Order.hold, Order.turn_back)
+  var play = copy start
+  while not play.is_over() {
+    for cue in cues {
+      if cue.tick == play.tick { play.give_order(cue.who, cue.order) }
+    }
+
+    for who in 0..4 {
+      runner = play.bases.runner(who)
+      if runner.is_on_base() and runner.velocity != 0 { play.give_order(who, order) }
+    }
+
+    before = copy play
+    play.step()
+    for who in 0..4 {
+      if not before.bases.is_running(who) or not said(before, who).starts_with("On ") { continue }
+      (was, now) = (before.bases.runner(who), play.bases.runner(who))
+      expect now.spot == was.spot
+      expect now.goal == was.goal or play.bases.base_owed(who) is not none
+    }
+  }
 }
