@@ -25,6 +25,8 @@
     the game, however often the player went back.
 13. Once the game is won, nothing more happens on the field, and the score is 8 to 7.
 14. A play that doesn't win the game goes just as it would with no score.
+15. A runner whose card says that they're on a base doesn't leave it until they're sent, turned back or
+    forced, or have to tag up.
 
 ## Other rules
 - Every inning starts with the two previous batters on base. Runners stay on base between plays.
@@ -50,8 +52,11 @@
   they've touched the base, or have been sent on or held by their own keys.
 - A runner never gives up a base, unless it was reached while the ball was in the air or before
   tagging up. One who reaches the plate under a fly waits there until it lands.
-- A runner stops dead at a base, or behind a teammate, and can't join one on a base. Fielders'
-  timings assume that the way is clear, and that a runner who has to turn starts braking at once.
+- A runner who reaches or is touching a base stops dead there, unless they're bound for a base beyond
+  it. One who has to go back from there starts a tick later. One who's already past it has to brake.
+- A runner stops dead behind a teammate, and can't join one on a base.
+- Fielders' timings assume that the way is clear, and that a runner who has to turn starts braking at
+  once, even one who's crossing a base and could still be stopped dead on it.
 - A tag on a forced runner counts as a force. Doubling a runner off doesn't, so an earlier run stands.
 - Fielders see how runners move, but not their orders. They take a sure out (the ball wins by 1.2
   seconds, or they're already in the way) on the lead runner, or with two out a sure force. Failing

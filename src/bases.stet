@@ -332,10 +332,19 @@ fn Bases.move(edit self, who: Origin) {
   }
 }
 
-// The stretch of the base path that a runner can use without crowding a teammate.
+// The stretch of the base path that a runner can use without overrunning a base or crowding a
+// teammate.
 fn Bases.room(self, who: Origin) -> (Spot, Spot) {
   spot = @runner(who).spot
   var low: Spot = @base_to_return_to(who) * leg, high: Spot = 4 * leg
+
+  // From a base there's no way but toward the goal, so one who's going the other way stops dead.
+  if @runner(who).is_on_base() {
+    goal = @runner(who).goal else @runner(who).last_base()
+    low = max(low, min(spot, goal * leg))
+    high = max(spot, goal * leg)
+  }
+
   for other in 0..4 {
     if not @is_running(other) { continue }
     theirs = @runner(other).spot

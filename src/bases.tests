@@ -270,7 +270,9 @@ test "a runner who's touching a base goes past it only if bound for one beyond i
     else => {}
   }
 
-  goal = bases.runner(1).goal else panic("nobody pulls up on a base without keeping it")
+  // Once the ball is down, second isn't given up, even by one who was going back.
+  told = bases.runner(1).goal else panic("nobody pulls up on a base without keeping it")
+  goal = if bases.flight is :down { max(told, 2) } else { told }
   bases.step()
   if (goal - 2) * velocity > 0 {
     expect (bases.runner(1).spot - 2 * leg - velocity).abs() <= acceleration

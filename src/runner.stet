@@ -95,6 +95,7 @@ fn Runner.stopping_base(self, stride: Int) -> Base {
 }
 
 // How long it would take to reach `base` if the runner were told to now, with nobody in the way.
+// One who's crossing a base the other way is timed as having to brake, just like one who's past it.
 pub fn Runner.ticks_to(self, base: Base) -> Size {
   var trial = Runner { ..self, goal: base }, ticks: Size = 0
   while trial.spot != base * leg {
