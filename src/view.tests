@@ -1101,3 +1101,51 @@ test "a runner who's held just past a base still takes time to stop" {
   expect rig.play_with("s", 5950ms)
     .contains("7.50s Okafor is tagged out at second by the shortstop.")
 }
+
+const waiting = "Home, waiting on a force"
+
+// What the lead runner's card says from now to the end of the play, and when each of those began.
+fn Rig.watch_lead_card(edit self, cues: [(Duration, Str)]) -> List<Text> {
+  var changes = List<Text>(), last = @cards_after("")[0]
+  while @app.phase is :live {
+    keys = cues.first_where(((time, _)) => time.ms() / 50 == @app.play.tick)?.1 else ""
+    _ = @press(keys)
+    @app.tick()
+    now = @cards_after("")[0]
+    if now != last { changes.push("{@clock()} {now}") }
+    last = now
+  }
+
+  changes
+}
+
+test "the winning run's card says that it's waiting until the batter reaches first" {
+  var rig = before_play(112, 12, 2s)
+  rig.press_at([(2s, "t")])
+  if each(true, false) {
+    expect rig.watch_lead_card([(2s, "a"), (6s, "q")]) == ["5.50s {waiting}", "7.90s HOME"]
+  } else {
+    expect rig.watch_lead_card([]) == ["5.50s HOME"] and rig.clock() == "5.50s"
+  }
+
+  expect rig.finish_play().contains("1 run, nobody out. That wins the game.")
+}
+
+test "a winning run that's waiting is lost if the batter stands still, in the game or in a try" {
+  var rig = before_play(204, 13, 2s)
+  is_try = each(false, true)
+  if is_try {
+    _ = rig.play_with("t", 2s)
+    _ = rig.press("p")
+  }
+
+  rig.press_at([(2s, "t"), (2500ms, "a")])
+  if each(true, false) {
+    expect rig.watch_lead_card([]) == ["4.05s {waiting}", "9.45s Home, but no run"]
+    expect not rig.finish_play().contains("wins the game")
+    expect is_try or rig.press(" ").contains("It ends in a tie, 7 all.")
+  } else {
+    expect rig.watch_lead_card([(4500ms, "q")]) == ["4.05s {waiting}", "5.65s HOME"]
+    expect rig.finish_play().contains("1 run, two out. That wins the game.")
+  }
+}
