@@ -1,6 +1,7 @@
 import ./bases { Order }
 import ./helpers {
-  deep_fly, grounder_to_short, scramble, set_up, single_to_left, two_home_before_force,
+  any_play, deep_fly, film_of, grounder_to_short, needing, scramble, set_up, single_to_left,
+  two_home_before_force,
 }
 
 fn Play.run(edit self, ticks: Int) {
@@ -96,6 +97,27 @@ test "a runner who's said to be on a base stays until sent, turned back, forced 
       (was, now) = (before.bases.runner(who), play.bases.runner(who))
       expect now.spot == was.spot
       expect now.goal == was.goal or play.bases.base_owed(who) is not none
+    }
+  }
+}
+
+test "only the winning run's card says that it's waiting, and it says HOME only of a game that's won" {
+  (start, cues) = any_play(each(0..900))
+  needed = each(1, 2)
+  for frame in film_of(needing(needed, start), cues) {
+    scorers = frame.log.filter_map(each => if each.event is :scored(who) { who } else { none })
+    for runs_before, who in scorers {
+      card = status(frame, who)
+      expected = if frame.bases.ended_by_force or runs_before >= needed {
+        "Home, but no run"
+      } else if runs_before + 1 < needed or frame.bases.is_won() {
+        "HOME"
+      } else {
+        expect card.style == Style { color: :yellow, bold: true } and not frame.is_over()
+        "Home, waiting on a force"
+      }
+
+      expect card.text.trim() == expected and card.text.char_count() <= width
     }
   }
 }
