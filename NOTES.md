@@ -1,13 +1,5 @@
 # Notes
 
-## Open questions about the spec
-- Should the eighth run end the play even while a force could still make the third out? The ticket
-  says that it ends the play as it crosses, but rule 6 says that such a run may not count. Here rule 6
-  is kept: the play goes on until the force cancels the run, or no longer could. That includes a double
-  or triple play that would end in a force, so it can happen with fewer than two out. Outs that are
-  made in the meantime stand, even a third by a tag. A runner who gets home in the meantime adds no
-  run, so the score is still 8 to 7.
-
 ## Rules that must always hold
 1. Every runner ends the play safe on a separate base, out or home.
 2. A runner is forced onward only while the batter and the runners behind require it.
@@ -27,11 +19,14 @@
 14. A play that doesn't win the game goes just as it would with no score.
 15. A runner whose card says that they're on a base doesn't leave it until they're sent, turned back or
     forced, or have to tag up.
+16. A card never says HOME of a winning run that could still be canceled.
 
 ## Other rules
 - Every inning starts with the two previous batters on base. Runners stay on base between plays.
 - The game ends at the winning run, which is the eighth, in any inning. Otherwise it ends after the
   ninth, when it can be a tie. The tying run doesn't end a play.
+- The winning run waits while a force could still make the third out, with any number out. Outs that
+  are made in the meantime stand, even a third by a tag.
 - A force could still make the third out while someone is forced, with enough teammates on the bases
   ahead of them to make up the other outs. One who's safe on a base counts, since they can be sent.
 - A runner who gets home behind a winning run that's waiting on a force "is home, but after the winning

@@ -448,8 +448,16 @@ pub fn Bases.runs(self) -> Size {
 
 // Whether the runner is home with a run that counts.
 pub fn Bases.has_scored(self, who: Origin) -> Bool {
-  home_ahead = @entries[who + 1..].count(entry => entry.status is :home)
-  @entries[who].status is :home and home_ahead < @runs()
+  @entries[who].status is :home and @home_ahead_of(who) < @runs()
+}
+
+// Whether the runner is home with the winning run, which a force could still cancel.
+pub fn Bases.is_waiting_to_win(self, who: Origin) -> Bool {
+  @has_scored(who) and @runs_to_win == @home_ahead_of(who) + 1 and not @is_won()
+}
+
+fn Bases.home_ahead_of(self, who: Origin) -> Size {
+  @entries[who + 1..].count(entry => entry.status is :home)
 }
 
 // How the play ended for a runner, or none if nobody began there.

@@ -15,6 +15,7 @@ const track_cells = 18
 
 const dim = Style { dim: true }
 const urgent = Style { color: :red, bold: true }
+const forced = Style { color: :yellow, bold: true }
 
 pub fn show(play: Play, players: [Player?; 4]) {
   ui.column(width: :fixed(width), () => {
@@ -65,12 +66,12 @@ fn status(play: Play, who: Origin) -> Run {
   (text, style): (Text, Style) = match bases.entries[who].status {
     :out => ("OUT", urgent)
     :home if not bases.has_scored(who) => ("Home, but no run", dim)
+    :home if bases.is_waiting_to_win(who) => ("Home, waiting on a force", forced)
     :home => ("HOME", Style { color: :green, bold: true })
     _ if bases.is_cut_short() => ("Left on base", dim)
     _ if play.tick == 0 and who == 0 => ("At bat", Style {})
     _ if bases.entries[who].must_tag_up => ("MUST RETURN to {base_name(who)}", urgent)
-    _ if is_short_of_force(bases, who) =>
-      ("FORCED to {base_name(who + 1)}", Style { color: :yellow, bold: true })
+    _ if is_short_of_force(bases, who) => ("FORCED to {base_name(who + 1)}", forced)
     else => (intention(bases.runner(who)), Style {})
   }
 
