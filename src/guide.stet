@@ -26,6 +26,7 @@ pub fn show() {
     ui.label(
       "You're down {visitors_runs} with three innings left. You run; the batting is done for you."
     )
+    ui.label("The eighth run wins, but waits while a force could be the third out.")
     ui.spacer()
     key_table()
     ui.spacer()

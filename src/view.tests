@@ -186,6 +186,16 @@ test "the guide says whom the keys for everyone leave out" {
   )
 }
 
+test "the guide says that the winning run can wait, and 80 by 24 cuts none of its words" {
+  var rig = Rig.new(0)
+  smallest = words_of(rig.press("?"))
+  expect smallest.contains("The eighth run wins, but waits while a force could be the third out.")
+  rig.session.resize((80, 60))
+  expect words_of(rig.press("")) == smallest
+}
+
+fn words_of(screen: Str) -> Text { screen.replace("│", " ").words().list().join(" ") }
+
 test "an account that's too long for the screen scrolls" {
   plays = List.filled_by(300, seed => {
     (start, cues) = scramble(seed)
