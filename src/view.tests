@@ -1159,3 +1159,27 @@ test "a winning run that's waiting is lost if the batter stands still, in the ga
     expect rig.finish_play().contains("1 run, two out. That wins the game.")
   }
 }
+
+// The first play's line for Ruiz's run, with its time.
+fn ruiz_scores(seed: Int, cues: [(Duration, Str)]) -> Text {
+  var rig = Rig.new(seed)
+  rig.press_at(cues)
+  _ = rig.finish_play()
+  line = rig.press("").lines().first_where(line => line.contains("Ruiz crosses"))
+  words_of(line else panic("he didn't score"))
+}
+
+test "a chase that began over four seconds before a run still drew the defense away" {
+  expect ruiz_scores(117, [(4s, "q"), (4500ms, "e")])
+    == "8.10s Ruiz crosses the plate! Tanaka drew the defense away."
+}
+
+test "nobody drew the defense away from a scorer who was still being chased" {
+  expect ruiz_scores(409, [(100ms, "r"), (3s, "f"), (11_200ms, "t")])
+    == "11.90s Ruiz crosses the plate!"
+}
+
+test "a throw draws the defense away until it's caught" {
+  expect ruiz_scores(3967, [(4s, "w"), (5500ms, "r")])
+    == "9.10s Ruiz crosses the plate! Okafor drew the defense away."
+}
