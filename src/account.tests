@@ -1,9 +1,10 @@
 import ./field
 import ./helpers {
   any_play, at, dash_from_third, deep_fly, film, film_of, finish, free_for_all, grounder_to_short,
-  needing, scramble, set_up, single_to_left, two_home_before_force,
+  late_break, needing, scramble, set_up, single_to_left, two_home_before_force,
 }
 import ./hit { Hit }
+import ./play { Plan, Toss }
 
 fn names() -> Names { ["Abe", "Bo", "Cy", "Dot"] }
 
@@ -241,18 +242,33 @@ test "a forced teammate is no decoy, and there's none if the fielders went after
   expect credited([(130, 3), (150, 0)], forced_until: 140) is none
 }
 
-// The runners that the fielders went after in the four seconds before the log's entry at `index`,
-// and whether each was then short of a base that the runners behind were forcing them to.
-fn pursued(frames: [Play], index: Int) -> List<(Origin, Bool)> {
-  log = frames[frames.size - 1].log
-  log[..index].filter(each => log[index].tick - each.tick <= 80).filter_map(each => {
-    who = match each.event {
-      :threw(_, _, _, some(race)) | :carried(_, race) => race.who
-      :chased(_, runner) => runner
-      else => return none
+// The runner that the fielders are after as this tick ends, and how, going by the ball.
+fn pursuit_in(frame: Play) -> (Origin, Plan)? {
+  match frame.ball {
+    :held(Grip { plan: :chase(who), .. }) => (who, :chase(who))
+    :held(Grip { plan: :carry(base), .. }) => (try frame.quarry, :carry(base))
+    :held(Grip { plan: :wind_up(throw), .. }) | :thrown(Toss { throw, .. }) => {
+      latest = frame.log.last_where(each => each.event is :threw(_, _, _, _))
+      if latest?.event is some(:threw(_, _, _, some(race))) {
+        (race.who, :wind_up(throw))
+      } else {
+        none
+      }
     }
+    else => none
+  }
+}
 
-    entries = frames[each.tick].bases.entries
+// For each tick of the four seconds before `run`, the runner that the fielders were after, and
+// whether the runners behind were forcing them on when that chase, race or throw began. One that
+// was under way as a tick ended lasted into the next.
+fn pursued(frames: [Play], run: Size) -> List<(Origin, Bool)> {
+  frames[max(run - 81, 0)..run].filter_map(frame => {
+    (who, _) = try pursuit_in(frame)
+    var began = frame.tick
+    while pursuit_in(frames[began - 1]) == pursuit_in(frame) { began -= 1 }
+
+    entries = frames[began].bases.entries
     is_pushed = entries[..who].all(entry => entry.status is :running)
     (who, is_pushed and entries[who].runner.spot < (who + 1) * 9000)
   })
@@ -260,7 +276,12 @@ fn pursued(frames: [Play], index: Int) -> List<(Origin, Bool)> {
 
 test "a run that counts is credited to the last unforced teammate who was pursued, and no other is" {
   seed = each(0..500)
-  (start, cues) = if each(true, false) { scramble(seed) } else { free_for_all(seed) }
+  (start, cues) = match each(0..3) {
+    0 => scramble(seed)
+    1 => free_for_all(seed)
+    else => late_break(seed)
+  }
+
   frames = film_of(start, cues)
   play = frames[frames.size - 1]
   lines = story(play, names())
@@ -272,7 +293,7 @@ test "a run that counts is credited to the last unforced teammate who was pursue
     }
 
     var expected = "{names()[scorer]} crosses the plate!"
-    quarries = pursued(frames, index)
+    quarries = pursued(frames, happening.tick)
     if play.bases.runs() > 0
         and quarries.all(((who, _)) => who != scorer)
         and quarries.last_where(((_, was_forced)) => not was_forced) is some((who, _)) {

@@ -84,6 +84,30 @@ pub fn free_for_all(seed: Int) -> (Play, List<Cue>) {
   (set_up(hit, rng.below(3), [1, 2, 3]), cues)
 }
 
+// A random hit with a runner on third, who may take a lead, and breaks for home soon after the
+// fielders go after somebody. That began about four seconds before the run, and may still be going
+// on.
+pub fn late_break(seed: Int) -> (Play, List<Cue>) {
+  var rng = random.new(seed), cues = List<Cue>()
+  hit = Hit.random(edit rng)
+  start = set_up(hit, rng.below(2), [1, 2, 3].filter(base => base == 3 or rng.chance(0.5)))
+  for who in 0..3 {
+    sent = hit.hang + rng.below(60)
+    cues += [at(sent, who, :send), at(sent + rng.below(120), who, :turn_back)]
+  }
+
+  if rng.chance(0.3) {
+    cues += [at(hit.hang, 3, :send), at(hit.hang + rng.below(60), 3, :hold)]
+  }
+
+  for_runners = finish(start, cues).log.filter(each => {
+    each.event is :threw(_, _, _, some(_)) | :carried(_, _) | :chased(_, _)
+  })
+
+  if rng.choice(for_runners) is some(began) { cues.push(at(began.tick + rng.below(50), 3, :send)) }
+  (start, cues)
+}
+
 // The same start, when this many runs would win the game.
 pub fn needing(runs: RunsToWin, start: Play) -> Play {
   speeds = [0, 1, 2, 3].map(who => if start.bases.is_running(who) {
