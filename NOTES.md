@@ -72,10 +72,13 @@
 - After a third out or a win, the account and the cards say "left on base" of everyone who's neither
   out nor home, and name no base. A winning account gives the outs as they then stood, and adds "That
   wins the game." The "In the game" line never adds that.
-- The account says that a teammate "drew the defense away" from a run if the fielders went after
-  them, and not the scorer, in the four seconds before it. It names the last one who wasn't forced at
-  that moment, even if a forced runner came later. The batter on the way to first is forced. If a force
-  then cancels the run, the credit goes too.
+- The fielders are after a runner for as long as one of them is running at that runner or racing them
+  to a base, and from the start of the wind-up of a throw for that runner until it's caught.
+- The account says that a teammate "drew the defense away" from a run if the fielders were after
+  them, and never the scorer, at any time in the four seconds before it. A chase, race or throw that
+  ended exactly four seconds before counts, and one that began at the moment of the run doesn't. It
+  names the last teammate who wasn't forced as theirs began, even if a forced runner came later. The
+  batter on the way to first is forced. If a force then cancels the run, the credit goes too.
 - A play is finished, and can be practiced, from its own account on. P does nothing in the moment
   between the end of the game's play and its account.
 - Practice opens afresh each time. Its hits follow from the seed, the number of finished plays and the

@@ -3,7 +3,7 @@ import ./bases { Bases, Origin }
 import ./choice { Race }
 import ./field { base_name, to_base }
 import ./fielders { Position, Throw }
-import ./play { Event, Grip, Happening, Out, Play }
+import ./play { Event, Grip, Happening, Out, Play, Pursuit }
 import ./runner { Base, Spot, leg, ticks_per_second }
 
 // The runners' names, by where they began the play.
@@ -19,11 +19,11 @@ pub data Line { tick: Size, text: Text, tone: Tone = :plain }
 // Everything that has happened so far, in order.
 pub fn story(play: Play, names: Names) -> List<Line> {
   var lines: List<Line> = [Line { tick: 0, text: "{names[0]} hits {play.hit.description()}." }]
-  for index, happening in play.log {
+  for happening in play.log {
     var text = capitalized(unmade_throw(play, happening) else sentence(happening.event, names))
     if happening.event is :scored(scorer)
         and play.bases.has_scored(scorer)
-        and decoy(play.log[..index], happening) is some(who) {
+        and decoy(play.pursuits, scorer, happening.tick) is some(who) {
       text.add(" {names[who]} drew the defense away.")
     }
 
@@ -41,22 +41,13 @@ fn unmade_throw(play: Play, happening: Happening) -> Text? {
   if is_too_late { "{by.title} winds up for a throw that's never made." } else { none }
 }
 
-// If this is a run, the last teammate that the fielders went after while it was on its way. One who
-// was forced at the time had no choice but to run, and so isn't a decoy.
-fn decoy(earlier: [Happening], happening: Happening) -> Origin? {
-  :scored(scorer) = happening.event else return none
-  recent = earlier.filter(each => each.tick + time_for_last_leg >= happening.tick)
-  if recent.any(each => quarry_of(each.event) == scorer) { return none }
-  drawn = recent.last_where(each => quarry_of(each.event) is some(who) and not each.was_forced[who])
-  quarry_of((try drawn).event)
-}
-
-fn quarry_of(event: Event) -> Origin? {
-  match event {
-    :threw(_, _, _, some(race)) | :carried(_, race) => race.who
-    :chased(_, who) => who
-    else => none
-  }
+// The last teammate that the fielders were after while the run that scored at `tick` was on its
+// way. One who was forced as that began had no choice but to run, and so isn't a decoy. Runners
+// move before the ball does, so what began at `tick` came after the run.
+fn decoy(pursuits: [Pursuit], scorer: Origin, tick: Size) -> Origin? {
+  recent = pursuits.filter(each => each.from < tick and each.until + time_for_last_leg >= tick)
+  if recent.any(each => each.who == scorer) { return none }
+  recent.last_where(each => not each.was_forced)?.who
 }
 
 // Where each runner ended up, lead runner first, and what the play was worth.

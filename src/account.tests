@@ -220,20 +220,27 @@ test "the account has each pickup, catch and throw that was made, in order, and 
   expect touches_told(story(frames[frames.size - 1], names())) == touches_seen(frames)
 }
 
-// Who gets the credit for Dot's run at tick 200, after the fielders chased these runners.
-// Everyone is forced before the tick `forced_until`.
-fn credited(chases: [(Size, Origin)], forced_until: Size = 0) -> Origin? {
-  earlier = chases.map(((tick, who)) => {
-    Happening { tick, event: :chased(:first, who), was_forced: [tick < forced_until; 4] }
+// Who gets the credit for Dot's run at tick 200, after the fielders chased these runners, each for
+// `lasting` ticks. Everyone is forced before the tick `forced_until`.
+fn credited(chases: [(Size, Origin)], forced_until: Size = 0, lasting: Size = 0) -> Origin? {
+  pursuits = chases.map(((from, who)) => {
+    Pursuit { who, was_forced: from < forced_until, from, until: from + lasting }
   })
 
-  decoy(earlier, Happening { tick: 200, event: :scored(3), was_forced: [false; 4] })
+  decoy(pursuits, 3, 200)
 }
 
 test "a decoy is the last teammate that the fielders went after while the run was on its way" {
   expect credited([]) is none and credited([(119, 0)]) is none
   expect credited([(120, 0)]) == 0 and credited([(130, 0), (150, 1)]) == 1
   expect credited([(130, 3), (150, 1)]) is none
+}
+
+test "any part of a chase counts if it's in the four seconds before the run, and none after it" {
+  expect credited([(100, 0)], lasting: 19) is none and credited([(100, 0)], lasting: 20) == 0
+  expect credited([(100, 3), (150, 1)], lasting: 19) == 1
+  expect credited([(100, 3), (150, 1)], lasting: 20) is none
+  expect credited([(199, 0)], lasting: 20) == 0 and credited([(200, 0)], lasting: 20) is none
 }
 
 test "a forced teammate is no decoy, and there's none if the fielders went after a forced scorer" {
@@ -272,6 +279,30 @@ fn pursued(frames: [Play], run: Size) -> List<(Origin, Bool)> {
     is_pushed = entries[..who].all(entry => entry.status is :running)
     (who, is_pushed and entries[who].runner.spot < (who + 1) * 9000)
   })
+}
+
+test "a play's pursuits cover just the ticks in which the fielders were after each runner" {
+  seed = each(0..500)
+  (start, cues) = if each(true, false) { scramble(seed) } else { late_break(seed) }
+  frames = film_of(start, cues)
+  pursuits = frames[frames.size - 1].pursuits
+  for frame in frames[..frames.size - 1] {
+    covering = pursuits.filter(each => each.from <= frame.tick < each.until)
+    (who, _) = pursuit_in(frame) else {
+      expect covering.is_empty()
+      continue
+    }
+
+    is_new = pursuit_in(frames[frame.tick - 1]) != pursuit_in(frame)
+    expect covering is [pursuit] and pursuit.who == who and (pursuit.from == frame.tick) == is_new
+  }
+}
+
+test "a fielder who goes on to race another runner to the same base is after them, untold" {
+  (start, cues) = scramble(2858)
+  play = finish(start, cues)
+  expect told(play).contains("races Cy to third") and not told(play).contains("races Dot")
+  expect play.pursuits[..2].map(each => (each.who, each.was_forced)) == [(2, true), (3, false)]
 }
 
 test "a run that counts is credited to the last unforced teammate who was pursued, and no other is" {

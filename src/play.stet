@@ -33,8 +33,11 @@ pub type Event =
   | put_out(Position, Origin, Out)
   | scored(Origin)
 
-// `was_forced` says which runners were forced at that moment.
-pub data Happening { tick: Size, event: Event, was_forced: [Bool; 4] }
+pub data Happening { tick: Size, event: Event }
+
+// One chase of a runner, race with them to a base, or throw for them from its wind-up to its catch.
+// `was_forced` is as of the tick `from`, and `until` is the tick at which it ended, or else now.
+pub data Pursuit { who: Origin, was_forced: Bool, from: Size, until: Size }
 
 // What the fielder with the ball is doing.
 pub type Plan = look | wind_up(Throw) | carry(Base) | chase(Origin)
@@ -57,6 +60,7 @@ pub type Play {
   pub readonly tick: Size = 0,
   // The runner that the fielders are after.
   pub readonly quarry: Origin? = none,
+  pub readonly pursuits: List<Pursuit> = [],
   pub readonly log: List<Happening> = [],
   // Which way each runner last moved since leaving a base.
   directions: [Int; 4] = [0; 4],
@@ -238,6 +242,7 @@ pub fn Play.step(edit self) {
 
   if @is_over() { return }
   @tick += 1
+  @prolong_pursuit()
   @move_runners()
   if @bases.is_won() { return }
   @defense.step(@tick)
@@ -256,9 +261,17 @@ fn Play.record(edit self, event: Event) {
     }
   }
 
-  var was_forced = [false; 4]
-  for who in 0..4 { was_forced[who] = @bases.is_forced(who) }
-  @log.push(Happening { tick: @tick, event, was_forced })
+  @log.push(Happening { tick: @tick, event })
+}
+
+fn Play.begin_pursuit(edit self, who: Origin) {
+  @pursuits.push(Pursuit { who, was_forced: @bases.is_forced(who), from: @tick, until: @tick })
+}
+
+// A fielder who has just caught a throw or made a tag still has a quarry, but isn't yet after them.
+fn Play.prolong_pursuit(edit self) {
+  if @quarry is none or @ball is :held(Grip { plan: :look, .. }) { return }
+  @pursuits[@pursuits.size - 1].until = @tick
 }
 
 fn Play.move_runners(edit self) {
@@ -422,12 +435,14 @@ fn Play.decide(edit self, grip: Grip) {
 fn Play.go_after(edit self, grip: Grip, race: Race) {
   proved require race.ball_time < race.runner_time
 
+  is_new_quarry = @quarry != race.who
   @quarry = race.who
   if race.is_cut_off() or @has_time_to_chase(grip, race) { return @chase(grip, race.who) }
 
   delivery = @defense.delivery(grip.by, race.base)
   if delivery.throw is some(throw) { return @wind_up(grip, throw, race.base, race) }
   if grip.plan != :carry(race.base) { @record(:carried(grip.by, race)) }
+  if grip.plan != :carry(race.base) or is_new_quarry { @begin_pursuit(race.who) }
   @defense.leave_post(grip.by, base_point(race.base))
   @adopt(grip, :carry(race.base), delivery.ticks)
 }
@@ -454,13 +469,18 @@ fn Play.wind_up(edit self, grip: Grip, throw: Throw, base: Base, race: Race?) {
   proved require if race is some(run) { run.base == base and run.ball_time < run.runner_time }
 
   @record(:threw(grip.by, throw, base, race))
+  if race is some(run) { @begin_pursuit(run.who) }
   @defense.pull_up(grip.by)
   @adopt(grip, :wind_up(throw), throw.wind_up)
 }
 
 fn Play.chase(edit self, grip: Grip, who: Origin) {
   @quarry = who
-  if grip.plan != :chase(who) { @record(:chased(grip.by, who)) }
+  if grip.plan != :chase(who) {
+    @record(:chased(grip.by, who))
+    @begin_pursuit(who)
+  }
+
   @defense.leave_post(grip.by, path_point(@bases.runner(who).spot))
   @adopt(grip, :chase(who), 1)
 }

@@ -129,6 +129,7 @@ fn two_off_base(held: Size, batter_lead: Int = 40) -> Play {
 
   play.tick = 200
   play.quarry = 0
+  play.begin_pursuit(0)
   play.ball =
     :held(Grip { by: :second, since: 201 - held, plan: :chase(0), until: 201, is_relay: false })
   play
