@@ -1,43 +1,8 @@
-// A Session runs the view with no terminal.
 import random
 import ./bases { Order }
 import ./hit { Hit }
 import ./helpers { at, deep_fly, finish, scramble, set_up }
-
-type Rig { app: App, session: ui.Session }
-
-fn Rig.new(seed: Int) -> Rig {
-  var rig = Rig { app: App.new(seed), session: ui.Session.new((80, 24)) }
-  _ = rig.press(" ")  // This closes the guide.
-  rig
-}
-
-// Returns the text on the screen after these keys are typed.
-fn Rig.press(edit self, keys: Str) -> Text {
-  @session.send_keys(keys)
-  edit state = @app
-  @session.render((edit provider) => with ui.View = edit provider { show(edit state) }).text()
-}
-
-fn Rig.wait(edit self, ticks: Int) {
-  for _ in 0..ticks {
-    @session.advance(@app.pace.tick)
-    _ = @press("")
-  }
-}
-
-// A game that begins with runners on first and second, just after the ball is hit.
-fn swung() -> Rig {
-  seed = List
-      .filled_by(20, seed => seed)
-      .first_where(seed => App.new(seed).game.players()[3] is none)
-    else panic("no such game")
-  var rig = Rig.new(seed)
-  _ = rig.press(" ")
-  rig
-}
-
-fn Rig.goals(self) -> List<Int?> { [0, 1, 2].map(who => @app.play.bases.runner(who).goal) }
+import ./screen/rig { Rig, before_play, board, practicing_first_play, stood_still, swung, words_of }
 
 test "nothing moves, and orders are ignored, until the swing" {
   var rig = Rig.new(1)
@@ -103,7 +68,7 @@ test "the guide and the cards show the keys that work" {
     expect cards.contains(keys)
   }
 
-  guide_words = rig.press("?").words().list().join(" ")
+  guide_words = words_of(rig.press("?"))
   for row in ["Batter 1st 2nd 3rd All", "Send Q W E R T", "Hold A S D F G", "Back Z X C V B"] {
     expect guide_words.contains(row)
   }
@@ -176,7 +141,7 @@ test "the whole guide fits on the screen, and opening it pauses a play" {
 
 test "the guide says whom the keys for everyone leave out" {
   var rig = Rig.new(0)
-  words = rig.press("?").replace("│", " ").words().list().join(" ")
+  words = words_of(rig.press("?"))
   expect words.contains(
     "T, G and B leave out the batter going to first, forced runners and anyone going back to tag up."
   )
@@ -193,8 +158,6 @@ test "the guide says that the winning run can wait, and 80 by 24 cuts none of it
   rig.session.resize((80, 60))
   expect words_of(rig.press("")) == smallest
 }
-
-fn words_of(screen: Str) -> Text { screen.replace("│", " ").words().list().join(" ") }
 
 test "an account that's too long for the screen scrolls" {
   plays = List.filled_by(300, seed => {
@@ -228,22 +191,12 @@ test "mashing keys gets through a game, and nothing on the screen is cut short" 
   }
 }
 
-// Plays a game out without giving an order.
-fn stood_still(seed: Int) -> App {
-  var app = App.new(seed)
-  while app.phase is not :final {
-    if app.is_moving() { app.tick() } else { app.proceed() }
-  }
-
-  app
-}
-
 test "the last screen says who won, going by the score" {
   games = List.filled_by(100, seed => stood_still(seed))
   for margin in [-1, 0, 1] {
     app = games.first_where(app => (app.game.runs - 7).sign() == margin) else panic("no such game")
     runs = app.game.runs
-    var rig = Rig { app, session: ui.Session.new((80, 24)) }
+    var rig = Rig.showing(app)
     screen = rig.press("")
     expect screen.contains("Visitors 7  You {runs} ")
     expect screen.contains("You win, {runs} to 7!") == (margin > 0)
@@ -264,7 +217,7 @@ test "the scoreboard agrees with the accounts so far, and shows a run only once 
     }
 
     at_the_end = rig.press("")
-    told = rig.press(" ").replace("│", " ").words().list().join(" ")
+    told = words_of(rig.press(" "))
     runs += told.count(" is home.")
     outs = if told.contains("side retired.") {
       3
@@ -283,10 +236,6 @@ test "the scoreboard agrees with the accounts so far, and shows a run only once 
   expect runs > 7 or inning == 10
 }
 
-fn board(runs: Int, inning: Int, outs: Int) -> Text {
-  "Visitors 7  You {runs}   Bottom of the {inning}th   Outs {["○○○", "●○○", "●●○", "●●●"][outs]}"
-}
-
 test "each card has its runner's key, name and legs, lead runner first" {
   var rig = swung()
   (_, from_lead) = rig.press("").cut_text(" E  Ruiz (fast)")
@@ -295,7 +244,7 @@ test "each card has its runner's key, name and legs, lead runner first" {
 }
 
 test "playing again deals a new game, at the same pace" {
-  var rig = Rig { app: stood_still(1), session: ui.Session.new((80, 24)) }
+  var rig = Rig.showing(stood_still(1))
   expect rig.press("+ ").contains("full speed") and rig.app.phase is :ready
   expect rig.app.play.hit != App.new(1).play.hit
 }
@@ -331,26 +280,6 @@ test "the account has outs in red, runs in green and the rest plain" {
   (words, color): (Str, tui.Color) =
     each(("Abe hits", :usual), ("makes the catch", :red), ("crosses the plate", :green))
   expect runs.first_where(run => run.text.contains(words))?.style.color == color
-}
-
-// Swings if the play hasn't begun, and runs it until its own clock shows `time`.
-fn Rig.run_until(edit self, time: Duration) {
-  if @app.phase is :ready { _ = @press(" ") }
-  while @app.play.tick < time.ms() / 50 { @app.tick() }
-}
-
-// Lets the play finish, and returns the words of its account as one line.
-fn Rig.finish_play(edit self) -> Text {
-  @run_until(0s)
-  while @app.is_moving() { @app.tick() }
-  @press("").replace("│", " ").words().list().join(" ")
-}
-
-// The same, and then goes on to the next play.
-fn Rig.read_account(edit self) -> Text {
-  words = @finish_play()
-  _ = @press(" ")
-  words
 }
 
 // In seed 0, Okafor is sent off first under a fly, which has just been caught. Ruiz is on third.
@@ -389,17 +318,6 @@ test "a runner's own key can still give up a tag-up, to draw the throw" {
 fn Rig.pause_at_landing(edit self) {
   @run_until(Duration.from_ms(@app.play.hit.hang * 50))
   expect @app.play.bases.flight is :down and @press(" ").contains("resume")
-}
-
-// What each runner's card says that they're doing, lead runner first.
-fn Rig.cards_after(edit self, keys: Str) -> List<Text> {
-  rows = @press(keys).lines().map(row => Text(row))
-  names = @app.names().reversed().filter(name => not name.is_empty())
-  names.map(name => {
-    row = rows.find_where(row => row.contains("  {name}")) else panic("{name} has no card")
-    status = rows[row + 1].split_text("    ").last() else panic("the card is blank")
-    Text(status.trim())
-  })
 }
 
 const all_forced: List<Text> = ["FORCED to third", "FORCED to second", "FORCED to first"]
@@ -475,14 +393,6 @@ test "T doesn't send a runner to the base that a teammate is going back to, thou
   expect rig.read_account().contains(ending)
 }
 
-// The set-up of the game's first play, which has just ended with no orders given.
-fn practicing_first_play(seed: Int) -> Rig {
-  var rig = Rig.new(seed)
-  _ = rig.finish_play()
-  _ = rig.press("p")
-  rig
-}
-
 const tagged_up_from_third = "Ruiz is home. Okafor is safe at first. Tanaka is out. 1 run, one out."
 
 test "a play can be tried again, and the game goes on from how it really went" {
@@ -491,8 +401,7 @@ test "a play can be tried again, and the game goes on from how it really went" {
   own_account = rig.press("")
   setup = rig.press(each("p", "P"))
   expect setup.contains("Tanaka is up with nobody out: a deep drive to right field.")
-  expect setup.lines()[0].words().list().join(" ")
-    == "Everybody Keep Running Practice Play 1 of 1 Outs ○○○"
+  expect words_of(setup.lines()[0]) == "Everybody Keep Running Practice Play 1 of 1 Outs ○○○"
 
   rig.run_until(2700ms)
   expect rig.press("r").contains("Clock 2.70s")
@@ -645,7 +554,7 @@ test "each play of a game loads as it began, and its account says how it went" {
 }
 
 test "a new game starts a new list of plays" {
-  var rig = Rig { app: stood_still(1), session: ui.Session.new((80, 24)) }
+  var rig = Rig.showing(stood_still(1))
   expect not rig.press(" p").contains("Play ")
   _ = rig.press("p")
   _ = rig.finish_play()
@@ -790,7 +699,7 @@ test "the game's account and a try's each scroll by themselves" {
 // The keys that a screen names below the field or the panel.
 fn keys_named(screen: Str) -> Text {
   expect not screen.contains("…") and screen.lines()[23].ends_with("Esc quit")
-  screen.lines()[22..].join(" ").words().list().join(" ")
+  words_of(screen.lines()[22..].join(" "))
 }
 
 test "each screen names the keys for practice that work on it" {
@@ -825,7 +734,7 @@ test "the guide mentions practice, and none of its keys works there" {
 }
 
 test "the final screen gives the seed, and P there opens the last play" {
-  var rig = Rig { app: stood_still(3), session: ui.Session.new((80, 24)) }
+  var rig = Rig.showing(stood_still(3))
   last_hit = rig.app.play.hit
   screen = rig.press("")
   expect screen.contains("Seed 3 ") and keys_named(screen).contains("P practice")
@@ -895,27 +804,6 @@ test "every key of practice before the first swing leaves the whole game as it w
   expect rig.press("") == undisturbed.press("") and rig.press("").contains("Seed 3 ")
 }
 
-// Swings, and presses these keys at `time` if the play lasts that long. Returns its account.
-fn Rig.play_with(edit self, keys: Str, time: Duration) -> Text {
-  @run_until(0s)
-  while @app.phase is :live and @app.play.tick < time.ms() / 50 { @app.tick() }
-  _ = @press(keys)
-  @finish_play()
-}
-
-// A game that's ready for its nth play, after one T at `time` in each of the others.
-fn before_play(seed: Int, nth: Int, time: Duration) -> Rig {
-  var rig = Rig.new(seed)
-  for _ in 1..nth {
-    expect not rig.play_with("t", time).contains("wins the game")
-    _ = rig.press(" ")
-  }
-
-  rig
-}
-
-fn Rig.clock(self) -> Text { account.seconds(@app.play.tick) }
-
 test "the winning run ends a play in the seventh, in the middle of a wind-up" {
   var rig = before_play(125, 10, 3s)
   rig.run_until(3s)
@@ -935,7 +823,7 @@ test "the winning run ends a play in the seventh, in the middle of a wind-up" {
   expect rig.press("tqxb") == screen
 
   told = rig.finish_play()
-  expect told.contains(board(8, 7, 2).words().list().join(" "))
+  expect told.contains(words_of(board(8, 7, 2)))
   expect told.contains(
     "Walsh is home. Ruiz is left on base. Okafor is out. Tanaka is left on base. 1 run, two out. That wins the game."
   )
@@ -1005,7 +893,7 @@ test "the tying run doesn't end a play, or the game" {
 test "with two out, the eighth run wins only once no force can cancel it" {
   var rig = before_play(2, 12, 0s)
   _ = rig.press(" t")
-  var held_up = Rig { app: rig.app, session: ui.Session.new((80, 24)) }
+  var held_up = Rig.showing(rig.app)
   rig.run_until(3600ms)
   screen = rig.press("")
   expect screen.contains("Ruiz crosses the plate!") and screen.contains(" You 7 ")
@@ -1074,14 +962,6 @@ test "a try of an earlier play needs as many runs as that play did" {
     .contains("2 runs, one out. That wins the game. In the game: 1 run, nobody out. ╰")
   expect rig.clock() == "7.90s"
   expect rig.press("p").contains("Haddad steps up") and rig.app.runs() == 7
-}
-
-// Runs the play on to each time in turn, and presses its keys.
-fn Rig.press_at(edit self, cues: [(Duration, Str)]) {
-  for (time, keys) in cues {
-    @run_until(time)
-    _ = @press(keys)
-  }
 }
 
 // In seed 34, Okafor is on his way to third, and will touch second at 5.90s.
