@@ -2,7 +2,9 @@ import random
 import ./bases { Order }
 import ./hit { Hit }
 import ./helpers { at, deep_fly, finish, scramble, set_up }
-import ./screen/rig { Rig, before_play, board, practicing_first_play, stood_still, swung, words_of }
+import ./screen/rig {
+  Rig, before_play, board, card_of, practicing_first_play, stood_still, swung, words_of,
+}
 
 test "nothing moves, and orders are ignored, until the swing" {
   var rig = Rig.new(1)
@@ -118,8 +120,7 @@ test "every play of a game ends with its account, and then another game can star
   var rig = Rig.new(each(1, 2))
   while rig.app.phase is :ready {
     _ = rig.press(" t")
-    while rig.app.is_moving() { rig.app.tick() }
-    screen = rig.press("")
+    screen = rig.finish_play()
     expect screen.contains("The play")
       and screen.contains(account.outs_phrase(rig.app.play.bases.outs).words().last() else "?")
     shown = rig.app.runs()
@@ -252,7 +253,7 @@ test "playing again deals a new game, at the same pace" {
 test "the latest of the story is under the park, and the account has all of it, with its times" {
   var rig = Rig.new(each(0..4))
   _ = rig.press(" t")
-  while rig.app.phase is :live { rig.app.tick() }
+  rig.run_to_end()
   lines = account.story(rig.app.play, rig.app.names())
 
   // The end of the play stays in view for a moment.
@@ -285,8 +286,7 @@ test "the account has outs in red, runs in green and the rest plain" {
 // In seed 0, Okafor is sent off first under a fly, which has just been caught. Ruiz is on third.
 fn caught_off_first() -> Rig {
   var rig = Rig.new(0)
-  rig.run_until(1550ms)
-  _ = rig.press("w")
+  rig.run_until(1550ms, press: "w")
   rig.run_until(2700ms)
   expect rig.press("").contains("MUST RETURN to first")
   rig
@@ -339,8 +339,7 @@ test "once the ball is down, T again sends the forced runners one more base" {
 
 test "a T while the ball is in the air doesn't count as the first" {
   var rig = Rig.new(18)
-  rig.run_until(500ms)
-  _ = rig.press("t")
+  rig.run_until(500ms, press: "t")
   rig.pause_at_landing()
   expect rig.cards_after("t") == all_forced
 }
@@ -375,8 +374,7 @@ test "T doesn't send the batter to the base that a forced teammate is making for
     ("tt", "Ruiz is home. Okafor is safe at third. Tanaka is safe at second. 1 run, nobody out."),
   )
   var rig = Rig.new(18)
-  rig.run_until(4s)
-  _ = rig.press(keys)
+  rig.run_until(4s, press: keys)
   expect rig.read_account().contains(ending)
 }
 
@@ -386,10 +384,8 @@ test "T doesn't send a runner to the base that a teammate is going back to, thou
     ("w", "Ruiz left early, and is doubled off second"),
   )
   var rig = Rig.new(1)
-  rig.run_until(500ms)
-  _ = rig.press("e")
-  rig.run_until(3500ms)
-  _ = rig.press(key)
+  rig.run_until(500ms, press: "e")
+  rig.run_until(3500ms, press: key)
   expect rig.read_account().contains(ending)
 }
 
@@ -435,7 +431,7 @@ test "P does nothing from the game's swing until its account" {
   var rig = swung()
   match each(app.Phase.live, app.Phase.paused, app.Phase.dead(0)) {
     :paused => _ = rig.press(" ")
-    :dead(_) => while rig.app.phase is :live { rig.app.tick() }
+    :dead(_) => rig.run_to_end()
     else => {}
   }
 
@@ -451,21 +447,18 @@ test "practice starts at the game's speed, and leaves it as it was" {
 
 test "U goes back a second and pauses, and forgets an order that was given at that moment" {
   var straight = practicing_first_play(0)
-  straight.run_until(2700ms)
-  _ = straight.press("r")
+  straight.run_until(2700ms, press: "r")
   told = straight.finish_play()
 
   var rig = practicing_first_play(0)
-  rig.run_until(2s)
-  _ = rig.press("r")
+  rig.run_until(2s, press: "r")
   rig.run_until(3s)
   expect rig.press(each(" u", "U")).contains("Clock 2.00s   Outs ○○○")
   expect rig.app.phase is :paused and rig.app.play.bases.flight is :in_air
   expect rig.cards_after("")[0] == "On third"
 
   _ = rig.press(" ")
-  rig.run_until(2700ms)
-  _ = rig.press("r")
+  rig.run_until(2700ms, press: "r")
   expect rig.finish_play() == told
   expect told.contains(tagged_up_from_third) and not told.contains("turns around")
 
@@ -476,8 +469,7 @@ test "U goes back a second and pauses, and forgets an order that was given at th
 
 test "an order from before the moment that U goes back to stands" {
   var rig = practicing_first_play(0)
-  rig.run_until(1950ms)
-  _ = rig.press("r")
+  rig.run_until(1950ms, press: "r")
   rig.run_until(3s)
   expect rig.cards_after("u")[0] == "Going home"
 }
@@ -489,12 +481,9 @@ test "U at the very start forgets the orders that were given there" {
 
 test "a T that U takes back isn't counted, and an earlier one still is" {
   var rig = practicing_first_play(18)
-  rig.run_until(4s)
-  _ = rig.press("t")
-  rig.run_until(4500ms)
-  _ = rig.press("u ")
-  rig.run_until(4s)
-  _ = rig.press("t")
+  rig.run_until(4s, press: "t")
+  rig.run_until(4500ms, press: "u ")
+  rig.run_until(4s, press: "t")
   expect rig.finish_play().contains(one_t_at_four)
 
   while rig.app.play.tick >= 101 { _ = rig.press("u") }
@@ -715,7 +704,7 @@ test "each screen names the keys for practice that work on it" {
     expect keys_named(rig.press(keys)).contains("U rewind P game")
   }
 
-  while rig.app.phase is :live { rig.app.tick() }
+  rig.run_to_end()
   for keys in ["", " "] {
     expect keys_named(rig.press(keys)).contains("U rewind P game")
   }
@@ -797,8 +786,7 @@ test "every key of practice before the first swing leaves the whole game as it w
     _ = rig.read_account()
   }
 
-  rig.run_until(2s)
-  _ = rig.press("tu ")
+  rig.run_until(2s, press: "tu ")
   expect rig.app.phase is :live and rig.press("p") == undisturbed.press("")
   while undisturbed.app.phase is :ready { expect rig.read_account() == undisturbed.read_account() }
   expect rig.press("") == undisturbed.press("") and rig.press("").contains("Seed 3 ")
@@ -806,9 +794,8 @@ test "every key of practice before the first swing leaves the whole game as it w
 
 test "the winning run ends a play in the seventh, in the middle of a wind-up" {
   var rig = before_play(125, 10, 3s)
-  rig.run_until(3s)
-  _ = rig.press("t")
-  while rig.app.phase is :live { rig.app.tick() }
+  rig.run_until(3s, press: "t")
+  rig.run_to_end()
   expect rig.clock() == "3.90s"
   expect rig.cards_after("") == ["HOME", "Left on base", "OUT", "Left on base"]
   screen = rig.press("")
@@ -874,13 +861,15 @@ test "nobody scores or is put out after the winning run" {
     ),
   )
   var rig = before_play(seed, nth, time)
-  expect rig.play_with(keys, time).contains("{ending} That wins the game.") and rig.clock() == end
+  rig.run_until(time, press: keys)
+  expect rig.finish_play().contains("{ending} That wins the game.") and rig.clock() == end
   expect rig.press(" ").contains("You win, 8 to 7!")
 }
 
 test "the tying run doesn't end a play, or the game" {
   var rig = before_play(4, 13, 2s)
-  told = rig.play_with("t", 2s)
+  rig.run_until(2s, press: "t")
+  told = rig.finish_play()
   expect told.contains("4.00s Tanaka crosses the plate!") and not told.contains("wins the game")
   expect told.contains(
     "Tanaka is home. Boone is safe at third. Novak is safe at second. Diaz is safe at first. 1 run, nobody out."
@@ -900,7 +889,8 @@ test "with two out, the eighth run wins only once no force can cancel it" {
   expect rig.finish_play().contains("1 run, two out. That wins the game.")
     and rig.clock() == "3.90s"
 
-  told = held_up.play_with("a", 2s)
+  held_up.run_until(2s, press: "a")
+  told = held_up.finish_play()
   expect told.contains("Ruiz is home, but a force for the third out cancels the run.")
   expect not told.contains("wins the game") and held_up.app.runs() == 7
 }
@@ -911,14 +901,16 @@ const boone_wins =
 // The set-up of the play that won seed 135's game, opened from the final screen.
 fn practicing_winning_play() -> Rig {
   var rig = before_play(135, 14, 2s)
-  _ = rig.play_with("t", 2s)
+  rig.run_until(2s, press: "t")
+  _ = rig.finish_play()
   expect rig.press(" ").contains("Final score") and rig.press("p").contains("Play 14 of 14")
   rig
 }
 
 test "a try of the winning play wins in the same way, and U takes the win back" {
   var rig = practicing_winning_play()
-  told = rig.play_with("t", 2s)
+  rig.run_until(2s, press: "t")
+  told = rig.finish_play()
   expect told.contains("{boone_wins} In the game: 1 run, two out. ╰") and rig.clock() == "6.05s"
 
   expect rig.press("u").contains("Clock 5.05s") and rig.app.phase is :paused
@@ -935,14 +927,16 @@ test "a try of the winning play wins in the same way, and U takes the win back" 
 test "a changed set-up has no score and plays out in full, until it's changed back" {
   var rig = practicing_winning_play()
   _ = rig.press("o")
-  told = rig.play_with("t", 2s)
+  rig.run_until(2s, press: "t")
+  told = rig.finish_play()
   expect told.contains(
     "Boone is home. Diaz is safe at second. Haddad is safe at first. 1 run, nobody out. ╰"
   )
   expect rig.clock() == "10.25s"
 
   _ = rig.press(each(" oo", " []", " n[]"))
-  expect rig.play_with("t", 2s).contains(boone_wins)
+  rig.run_until(2s, press: "t")
+  expect rig.finish_play().contains(boone_wins)
 }
 
 test "no other set-up has a score, whichever key made it" {
@@ -958,7 +952,8 @@ test "no other set-up has a score, whichever key made it" {
 test "a try of an earlier play needs as many runs as that play did" {
   var rig = before_play(4, 14, 2s)
   _ = rig.press("p")
-  expect rig.play_with("tt", 2s)
+  rig.run_until(2s, press: "tt")
+  expect rig.finish_play()
     .contains("2 runs, one out. That wins the game. In the game: 1 run, nobody out. ╰")
   expect rig.clock() == "7.90s"
   expect rig.press("p").contains("Haddad steps up") and rig.app.runs() == 7
@@ -967,13 +962,15 @@ test "a try of an earlier play needs as many runs as that play did" {
 // In seed 34, Okafor is on his way to third, and will touch second at 5.90s.
 fn rounding_second() -> Rig {
   var rig = Rig.new(34)
-  rig.press_at([(500ms, "w"), (3500ms, "s"), (5150ms, "ww")])
+  rig.run_until(500ms, press: "w")
+  rig.run_until(3500ms, press: "s")
+  rig.run_until(5150ms, press: "ww")
   rig
 }
 
 test "a runner who's held or turned back just as he touches a base stays on it" {
   var rig = rounding_second()
-  rig.press_at([(each(5850ms, 5900ms), each("s", "g", "x", "b"))])
+  rig.run_until(each(5850ms, 5900ms), press: each("s", "g", "x", "b"))
   rig.run_until(5950ms)
   while rig.app.phase is :live {
     expect rig.app.play.bases.runner(1).spot == 18_000 and rig.cards_after("")[1] == "On second"
@@ -988,62 +985,62 @@ test "a runner who's held or turned back just as he touches a base stays on it" 
 
 test "a runner who's held just past a base still takes time to stop" {
   var rig = rounding_second()
-  expect rig.play_with("s", 5950ms)
-    .contains("7.50s Okafor is tagged out at second by the shortstop.")
+  rig.run_until(5950ms, press: "s")
+  expect rig.finish_play().contains("7.50s Okafor is tagged out at second by the shortstop.")
 }
 
 const waiting = "Home, waiting on a force"
 
-// What the lead runner's card says from now to the end of the play, and when each of those began.
-fn Rig.watch_lead_card(edit self, cues: [(Duration, Str)]) -> List<Text> {
-  var changes = List<Text>(), last = @cards_after("")[0]
-  while @app.phase is :live {
-    keys = cues.first_where(((time, _)) => time.ms() / 50 == @app.play.tick)?.1 else ""
-    _ = @press(keys)
-    @app.tick()
-    now = @cards_after("")[0]
-    if now != last { changes.push("{@clock()} {now}") }
-    last = now
-  }
-
-  changes
-}
-
 test "the winning run's card says that it's waiting until the batter reaches first" {
   var rig = before_play(112, 12, 2s)
-  rig.press_at([(2s, "t")])
-  if each(true, false) {
-    expect rig.watch_lead_card([(2s, "a"), (6s, "q")]) == ["5.50s {waiting}", "7.90s HOME"]
-  } else {
-    expect rig.watch_lead_card([]) == ["5.50s HOME"] and rig.clock() == "5.50s"
+  rig.run_until(2s, press: "t")
+  rig.start_filming()
+  is_batter_held = each(true, false)
+  if is_batter_held {
+    _ = rig.press("a")
+    rig.run_until(6s, press: "q")
   }
 
   expect rig.finish_play().contains("1 run, nobody out. That wins the game.")
+  cards = rig.changes(screen => card_of(screen, "Okafor"))
+  if is_batter_held {
+    expect cards == ["5.50s {waiting}", "7.90s HOME"]
+  } else {
+    expect cards == ["5.50s HOME"] and rig.clock() == "5.50s"
+  }
 }
 
 test "a winning run that's waiting is lost if the batter stands still, in the game or in a try" {
   var rig = before_play(204, 13, 2s)
   is_try = each(false, true)
   if is_try {
-    _ = rig.play_with("t", 2s)
+    rig.run_until(2s, press: "t")
+    _ = rig.finish_play()
     _ = rig.press("p")
   }
 
-  rig.press_at([(2s, "t"), (2500ms, "a")])
-  if each(true, false) {
-    expect rig.watch_lead_card([]) == ["4.05s {waiting}", "9.45s Home, but no run"]
-    expect not rig.finish_play().contains("wins the game")
-    expect is_try or rig.press(" ").contains("It ends in a tie, 7 all.")
+  rig.run_until(2s, press: "t")
+  rig.run_until(2500ms, press: "a")
+  rig.start_filming()
+  is_sent_again = each(false, true)
+  if is_sent_again { rig.run_until(4500ms, press: "q") }
+
+  told = rig.finish_play()
+  cards = rig.changes(screen => card_of(screen, "Tanaka"))
+  if is_sent_again {
+    expect cards == ["4.05s {waiting}", "5.65s HOME"]
+    expect told.contains("1 run, two out. That wins the game.")
   } else {
-    expect rig.watch_lead_card([(4500ms, "q")]) == ["4.05s {waiting}", "5.65s HOME"]
-    expect rig.finish_play().contains("1 run, two out. That wins the game.")
+    expect cards == ["4.05s {waiting}", "9.45s Home, but no run"]
+    expect not told.contains("wins the game")
+    expect is_try or rig.press(" ").contains("It ends in a tie, 7 all.")
   }
 }
 
 // The first play's line for Ruiz's run, with its time.
 fn ruiz_scores(seed: Int, cues: [(Duration, Str)]) -> Text {
   var rig = Rig.new(seed)
-  rig.press_at(cues)
+  for (time, keys) in cues { rig.run_until(time, press: keys) }
   _ = rig.finish_play()
   line = rig.press("").lines().first_where(line => line.contains("Ruiz crosses"))
   words_of(line else panic("he didn't score"))

@@ -5,7 +5,15 @@ import /src/account
 import /src/app { App }
 import /src/view { show }
 
-pub type Rig { pub app: App, pub session: ui.Session }
+// The screen at one moment of a play.
+data Still { clock: Text, screen: Text }
+
+pub type Rig {
+  pub app: App,
+  pub session: ui.Session,
+  // The screen at each tick since `start_filming`.
+  film: List<Still>? = none,
+}
 
 pub fn Rig.showing(take app: App) -> Rig { Rig { app, session: ui.Session.new((80, 24)) } }
 
@@ -29,31 +37,28 @@ pub fn Rig.wait(edit self, ticks: Int) {
   }
 }
 
-// Swings if the play hasn't begun, and runs it until its own clock shows `time`.
-pub fn Rig.run_until(edit self, time: Duration) {
+// Swings if the play hasn't begun, and runs it until it ends or its own clock shows `time`.
+fn Rig.run(edit self, time: Duration?) {
   if @app.phase is :ready { _ = @press(" ") }
-  while @app.play.tick < time.ms() / 50 { @app.tick() }
-}
-
-// Runs the play on to each time in turn, and presses its keys.
-pub fn Rig.press_at(edit self, cues: [(Duration, Str)]) {
-  for (time, keys) in cues {
-    @run_until(time)
-    _ = @press(keys)
+  while @app.phase is :live and time != @time() {
+    @app.tick()
+    if @film is not none { @add_still() }
   }
 }
 
-// Swings, and presses these keys at `time` if the play lasts that long. Returns its account.
-pub fn Rig.play_with(edit self, keys: Str, time: Duration) -> Text {
-  @run_until(0s)
-  while @app.phase is :live and @app.play.tick < time.ms() / 50 { @app.tick() }
-  _ = @press(keys)
-  @finish_play()
+// The play has to last until `time`, when these keys are typed.
+pub fn Rig.run_until(edit self, time: Duration, press: Str = "") {
+  @run(time)
+  expect @time() == time
+  _ = @press(press)
 }
+
+// Stops while the end of the play is still on the field.
+pub fn Rig.run_to_end(edit self) { @run(none) }
 
 // Lets the play finish, and returns the words of its account as one line.
 pub fn Rig.finish_play(edit self) -> Text {
-  @run_until(0s)
+  @run_to_end()
   while @app.is_moving() { @app.tick() }
   words_of(@press(""))
 }
@@ -65,19 +70,46 @@ pub fn Rig.read_account(edit self) -> Text {
   words
 }
 
+fn Rig.time(self) -> Duration { 50ms * @app.play.tick }
+
 pub fn Rig.clock(self) -> Text { account.seconds(@app.play.tick) }
 
 pub fn Rig.goals(self) -> List<Int?> { [0, 1, 2].map(who => @app.play.bases.runner(who).goal) }
 
 // What each runner's card says that they're doing, lead runner first.
 pub fn Rig.cards_after(edit self, keys: Str) -> List<Text> {
-  rows = @press(keys).lines().map(row => Text(row))
-  names = @app.names().reversed().filter(name => not name.is_empty())
-  names.map(name => {
-    row = rows.find_where(row => row.contains("  {name}")) else panic("{name} has no card")
-    status = rows[row + 1].split_text("    ").last() else panic("the card is blank")
-    Text(status.trim())
-  })
+  screen = @press(keys)
+  @app.names().reversed().filter(name => not name.is_empty()).map(name => card_of(screen, name))
+}
+
+pub fn card_of(screen: Str, name: Str) -> Text {
+  rows = screen.lines()
+  row = rows.find_where(row => row.contains("  {name}")) else panic("{name} has no card")
+  status = rows[row + 1].split_text("    ").last() else panic("the card is blank")
+  status.trim()
+}
+
+pub fn Rig.start_filming(edit self) {
+  @film = []
+  @add_still()
+}
+
+fn Rig.add_still(edit self) {
+  still = Still { clock: @clock(), screen: @press("") }
+  if edit @film is some(film) { film.push(still) }
+}
+
+// Each change in what `look` reads from the filmed screens, with its time, as in "5.50s HOME".
+pub fn Rig.changes(self, look: fn(Str) -> Text) -> List<Text> {
+  film = @film else panic("nothing was filmed")
+  var changes = List<Text>(), last = look(film[0].screen)
+  for still in film {
+    now = look(still.screen)
+    if now != last { changes.push("{still.clock} {now}") }
+    last = now
+  }
+
+  changes
 }
 
 // The text as one line, without the sides of a panel.
@@ -99,12 +131,14 @@ pub fn swung() -> Rig {
   rig
 }
 
-// A game that's ready for its nth play, after one T at `time` in each of the others.
+// A game that's ready for its nth play, after one T at `time` in each of the others that lasted
+// that long.
 pub fn before_play(seed: Int, nth: Int, time: Duration) -> Rig {
   var rig = Rig.new(seed)
   for _ in 1..nth {
-    expect not rig.play_with("t", time).contains("wins the game")
-    _ = rig.press(" ")
+    rig.run(time)
+    _ = rig.press("t")
+    expect not rig.read_account().contains("wins the game")
   }
 
   rig
