@@ -1,79 +1,9 @@
 import random
-import ./bases { Order }
 import ./hit { Hit }
 import ./helpers { at, deep_fly, finish, scramble, set_up }
 import ./screen/rig {
-  Rig, before_play, board, card_of, practicing_first_play, stood_still, swung, words_of,
-}
-
-test "nothing moves, and orders are ignored, until the swing" {
-  var rig = Rig.new(1)
-  expect rig.press("t").contains("Tanaka steps up")
-  rig.wait(5)
-  expect rig.app.play.tick == 0 and rig.goals() == [1, 1, 2]
-  expect rig.press(" ").contains("Tanaka hits")
-  rig.wait(5)
-  expect rig.app.play.tick == 5
-}
-
-test "each runner answers to a column of keys, in either case" {
-  var rig = swung()
-  _ = rig.press("qWee")
-  expect rig.goals() == [2, 2, 4]
-  _ = rig.press("sc")
-  expect rig.goals() == [2, 1, 2]
-}
-
-// As in README.md: the batter, first, second, third and everyone.
-const key_rows: [(Order, Str); 3] = [(:send, "qwert"), (:hold, "asdfg"), (:turn_back, "zxcvb")]
-
-test "every letter gives just the order that the README lists for it, and to just that runner" {
-  // Runners are on third and one other base, and either stand there or are on their way.
-  other_base = each(1, 2)
-  seed = List.filled_by(20, seed => seed).first_where(seed => {
-    players = App.new(seed).game.players()
-    players[3] is not none and players[other_base] is not none
-  }) else panic("no such game")
-
-  var rig = Rig.new(seed)
-  _ = rig.press(each(" ", " t"))
-  rig.wait(2)
-  start = rig.app
-  for letter in "abcdefgijklmnopqrstuvwxyz".bytes {
-    var expected = copy start
-    for (order, row) in key_rows {
-      column = row.bytes.find(letter) else continue
-      if column == 4 {
-        expected.give_order_to_all(order)
-      } else {
-        expected.give_order(column, order)
-      }
-    }
-
-    for key in [Char(letter), Char(letter).upper_ascii()] {
-      rig.app = start
-      _ = rig.press("{key}")
-      expect rig.app.play.bases == expected.play.bases and rig.app.phase is :live
-    }
-  }
-}
-
-test "the guide and the cards show the keys that work" {
-  var rig = swung()
-  cards = rig.press("")
-  for keys in [
-    "Q send  A hold  Z back",
-    "W send  S hold  X back",
-    "E send  D hold  C back",
-    "T send  G hold  B back",
-  ] {
-    expect cards.contains(keys)
-  }
-
-  guide_words = words_of(rig.press("?"))
-  for row in ["Batter 1st 2nd 3rd All", "Send Q W E R T", "Hold A S D F G", "Back Z X C V B"] {
-    expect guide_words.contains(row)
-  }
+  Rig, before_play, board, card_of, keys_named, left_key, practicing_first_play, right_key,
+  setup_keys, stood_still, swung, words_of,
 }
 
 test "an order to everyone doesn't disturb the batter's run to first" {
@@ -82,38 +12,6 @@ test "an order to everyone doesn't disturb the batter's run to first" {
   expect rig.goals() == [1, 2, 3]
   _ = rig.press("b")
   expect rig.goals() == [1, 1, 2]
-}
-
-test "a pause stops the clock, but not the orders" {
-  var rig = swung()
-  expect rig.press(" e").contains("resume")
-  rig.wait(5)
-  expect rig.app.play.tick == 0 and rig.goals() == [1, 1, 3]
-}
-
-test "the pace has three settings" {
-  var rig = Rig.new(1)
-  expect rig.press("---").contains("slow speed") and rig.press("+++").contains("full speed")
-}
-
-test "each pace has its own length of tick, and full speed is twenty to the second" {
-  (keys, tick) = each(("-", 140ms), ("", 85ms), ("+", 50ms), ("=", 50ms))
-  var rig = swung()
-  _ = rig.press(keys)
-  for _ in 0..tick.ms() * 2 {
-    rig.session.advance(5ms)
-    _ = rig.press("")
-  }
-
-  expect rig.app.play.tick == 10
-}
-
-test "the game waits while the terminal is too small" {
-  var rig = swung()
-  rig.session.resize(each((60, 20), (79, 24), (80, 23)))
-  expect rig.press("").contains("at least 80 by 24")
-  rig.wait(5)
-  expect rig.app.play.tick == 0
 }
 
 test "every play of a game ends with its account, and then another game can start" {
@@ -130,34 +28,6 @@ test "every play of a game ends with its account, and then another game can star
 
   expect rig.press("").contains("Final score")
   expect rig.press(" ").contains("You 0   Bottom of the 7th")
-}
-
-test "the whole guide fits on the screen, and opening it pauses a play" {
-  var rig = swung()
-  screen = rig.press("?e")
-  expect screen.contains("Must advance") and screen.contains("Must return")
-  expect screen.contains("home!") and not screen.contains("…")
-  expect rig.press(" ").contains("resume") and rig.goals() == [1, 1, 2]
-}
-
-test "the guide says whom the keys for everyone leave out" {
-  var rig = Rig.new(0)
-  words = words_of(rig.press("?"))
-  expect words.contains(
-    "T, G and B leave out the batter going to first, forced runners and anyone going back to tag up."
-  )
-  expect words.contains("Once the ball is down, T again sends the forced too.")
-  expect words.contains(
-    "T sends nobody to or past a base that a teammate ahead needs, except home."
-  )
-}
-
-test "the guide says that the winning run can wait, and 80 by 24 cuts none of its words" {
-  var rig = Rig.new(0)
-  smallest = words_of(rig.press("?"))
-  expect smallest.contains("The eighth run wins, but waits while a force could be the third out.")
-  rig.session.resize((80, 60))
-  expect words_of(rig.press("")) == smallest
 }
 
 test "an account that's too long for the screen scrolls" {
@@ -178,18 +48,6 @@ test "an account that's too long for the screen scrolls" {
     .text()
   expect screen.contains("Abe hits") == keys.is_empty()
   expect keys.is_empty() or screen.contains(ending)
-}
-
-test "mashing keys gets through a game, and nothing on the screen is cut short" {
-  seed = each(0..4)
-  var rig = Rig.new(seed), rng = random.new(seed)
-  while rig.app.phase is not :final {
-    key = rng.choice("qwertasdfgzxcvb   ?".char_list()) else panic("there are keys")
-    expect not rig.press("{key}").contains("…")
-    for _ in 0..10 {
-      if rig.app.is_moving() { rig.app.tick() }
-    }
-  }
 }
 
 test "the last screen says who won, going by the score" {
@@ -594,9 +452,6 @@ test "a step past the last play doesn't undo changes to the set-up" {
   expect rig.press(each("[", "]")) == setup
 }
 
-const left_key = "\x1b[D"
-const right_key = "\x1b[C"
-
 test "the arrows, K and N each deal a new hit, which stays for every try" {
   var rig = practicing_first_play(0)
   own = rig.app.play.hit
@@ -643,8 +498,6 @@ test "the same seed and keys deal the same practice hits" {
   expect hits_dealt(3) == hits_dealt(3) and not hits_dealt(4).any(hit => hits_dealt(3).has(hit))
 }
 
-const setup_keys: [Str; 10] = ["[", "]", "1", "2", "3", "o", "k", "n", left_key, right_key]
-
 test "set-up keys work only at the set-up" {
   var rig = Rig.new(3)
   for _ in 0..3 { _ = rig.read_account() }
@@ -685,12 +538,6 @@ test "the game's account and a try's each scroll by themselves" {
   expect rig.press(home).contains("Tanaka hits")
 }
 
-// The keys that a screen names below the field or the panel.
-fn keys_named(screen: Str) -> Text {
-  expect not screen.contains("…") and screen.lines()[23].ends_with("Esc quit")
-  words_of(screen.lines()[22..].join(" "))
-}
-
 test "each screen names the keys for practice that work on it" {
   var rig = Rig.new(0)
   expect keys_named(rig.press("")).contains("P practice")
@@ -708,18 +555,6 @@ test "each screen names the keys for practice that work on it" {
   for keys in ["", " "] {
     expect keys_named(rig.press(keys)).contains("U rewind P game")
   }
-}
-
-test "the guide mentions practice, and none of its keys works there" {
-  var rig = Rig.new(3)
-  for _ in 0..3 { _ = rig.read_account() }
-  screen = rig.press(each("", "p[", "p  r"))
-  guide_screen = rig.press("?")
-  expect guide_screen.contains("P between plays") and guide_screen.contains("set up your own.")
-  expect keys_named(guide_screen).ends_with("Space play ball - + normal speed ? guide Esc quit")
-
-  for key in setup_keys[..] + ["p", "u"] { expect rig.press(key) == guide_screen }
-  expect rig.press("?") == screen
 }
 
 test "the final screen gives the seed, and P there opens the last play" {

@@ -5,6 +5,10 @@ import /src/account
 import /src/app { App }
 import /src/view { show }
 
+pub const left_key = "\x1b[D"
+pub const right_key = "\x1b[C"
+pub const setup_keys: [Str; 10] = ["[", "]", "1", "2", "3", "o", "k", "n", left_key, right_key]
+
 // The screen at one moment of a play.
 data Still { clock: Text, screen: Text }
 
@@ -114,6 +118,12 @@ pub fn Rig.changes(self, look: fn(Str) -> Text) -> List<Text> {
 
 // The text as one line, without the sides of a panel.
 pub fn words_of(screen: Str) -> Text { screen.replace("│", " ").words().list().join(" ") }
+
+// The keys that a screen names below the field or the panel.
+pub fn keys_named(screen: Str) -> Text {
+  expect not screen.contains("…") and screen.lines()[23].ends_with("Esc quit")
+  words_of(screen.lines()[22..].join(" "))
+}
 
 // How the top line ends in the game.
 pub fn board(runs: Int, inning: Int, outs: Int) -> Text {
