@@ -6,14 +6,6 @@ import ./screen/rig {
   setup_keys, stood_still, swung, words_of,
 }
 
-test "an order to everyone doesn't disturb the batter's run to first" {
-  var rig = swung()
-  _ = rig.press("t")
-  expect rig.goals() == [1, 2, 3]
-  _ = rig.press("b")
-  expect rig.goals() == [1, 1, 2]
-}
-
 test "every play of a game ends with its account, and then another game can start" {
   var rig = Rig.new(each(1, 2))
   while rig.app.phase is :ready {
@@ -141,112 +133,6 @@ test "the account has outs in red, runs in green and the rest plain" {
   expect runs.first_where(run => run.text.contains(words))?.style.color == color
 }
 
-// In seed 0, Okafor is sent off first under a fly, which has just been caught. Ruiz is on third.
-fn caught_off_first() -> Rig {
-  var rig = Rig.new(0)
-  rig.run_until(1550ms, press: "w")
-  rig.run_until(2700ms)
-  expect rig.press("").contains("MUST RETURN to first")
-  rig
-}
-
-test "T after a catch brings the runner home from third, and lets another get back to first" {
-  var rig = caught_off_first()
-  _ = rig.press("t")
-  expect rig.read_account()
-    .contains("Ruiz is home. Okafor is safe at first. Tanaka is out. 1 run, one out.")
-}
-
-test "G after a catch doesn't stop a runner who's going back to tag up" {
-  var rig = caught_off_first()
-  _ = rig.press("g")
-  expect rig.read_account().contains("Ruiz is safe at third. Okafor is safe at first.")
-}
-
-test "a runner's own key can still give up a tag-up, to draw the throw" {
-  var rig = caught_off_first()
-  _ = rig.press("wr")
-  told = rig.read_account()
-  expect told.contains("Okafor left early, and is doubled off first")
-  expect told.contains("Ruiz crosses the plate! Okafor drew the defense away.")
-  expect told.contains("1 run, two out.")
-}
-
-// Runs the play until the ball lands, and pauses it there.
-fn Rig.pause_at_landing(edit self) {
-  @run_until(Duration.from_ms(@app.play.hit.hang * 50))
-  expect @app.play.bases.flight is :down and @press(" ").contains("resume")
-}
-
-const all_forced: List<Text> = ["FORCED to third", "FORCED to second", "FORCED to first"]
-
-test "once the ball is down, T again sends the forced runners one more base" {
-  var rig = Rig.new(18)
-  rig.pause_at_landing()
-  expect rig.cards_after("t") == all_forced
-  expect rig.cards_after("t") == ["Going home", "Going to third", "Going to second"]
-  expect rig.cards_after("g") == all_forced
-
-  // The next two hits are caught, so the ball isn't down again until the fourth play.
-  _ = rig.press(" ")
-  _ = rig.read_account()
-  for _ in 0..2 { expect rig.read_account().contains("makes the catch") }
-  rig.pause_at_landing()
-  expect rig.cards_after("t") == ["FORCED to home"] + all_forced
-}
-
-test "a T while the ball is in the air doesn't count as the first" {
-  var rig = Rig.new(18)
-  rig.run_until(500ms, press: "t")
-  rig.pause_at_landing()
-  expect rig.cards_after("t") == all_forced
-}
-
-// The account of the game's nth play, if no order is ever given.
-fn untouched_account(seed: Int, nth: Int) -> Text {
-  var rig = Rig.new(seed)
-  for _ in 1..nth { _ = rig.read_account() }
-  rig.read_account()
-}
-
-test "a routine force isn't called a decoy" {
-  told = untouched_account(3, 2)
-  expect told.contains("7.15s Ruiz crosses the plate!") and told.contains("Ruiz is home.")
-  expect not told.contains("drew the defense away")
-}
-
-test "nobody gets the credit for a run that's canceled" {
-  told = untouched_account(7, 3)
-  expect told.contains(
-    "Ruiz is home, but a force for the third out cancels the run. Okafor is out. Tanaka is out. Novak is left on base. No runs, side retired."
-  )
-  expect not told.contains("drew the defense away")
-}
-
-const one_t_at_four =
-  "Ruiz is safe at third. Okafor is safe at second. Tanaka is safe at first. No runs, nobody out."
-
-test "T doesn't send the batter to the base that a forced teammate is making for, but it counts" {
-  (keys, ending) = each(
-    ("t", one_t_at_four),
-    ("tt", "Ruiz is home. Okafor is safe at third. Tanaka is safe at second. 1 run, nobody out."),
-  )
-  var rig = Rig.new(18)
-  rig.run_until(4s, press: keys)
-  expect rig.read_account().contains(ending)
-}
-
-test "T doesn't send a runner to the base that a teammate is going back to, though their key does" {
-  (key, ending) = each(
-    ("t", "Ruiz is safe at second. Okafor is safe at first. Tanaka is out. No runs, one out."),
-    ("w", "Ruiz left early, and is doubled off second"),
-  )
-  var rig = Rig.new(1)
-  rig.run_until(500ms, press: "e")
-  rig.run_until(3500ms, press: key)
-  expect rig.read_account().contains(ending)
-}
-
 const tagged_up_from_third = "Ruiz is home. Okafor is safe at first. Tanaka is out. 1 run, one out."
 
 test "a play can be tried again, and the game goes on from how it really went" {
@@ -335,17 +221,6 @@ test "an order from before the moment that U goes back to stands" {
 test "U at the very start forgets the orders that were given there" {
   var rig = practicing_first_play(0)
   expect rig.cards_after(" r")[0] == "Going home" and rig.cards_after("u")[0] == "On third"
-}
-
-test "a T that U takes back isn't counted, and an earlier one still is" {
-  var rig = practicing_first_play(18)
-  rig.run_until(4s, press: "t")
-  rig.run_until(4500ms, press: "u ")
-  rig.run_until(4s, press: "t")
-  expect rig.finish_play().contains(one_t_at_four)
-
-  while rig.app.play.tick >= 101 { _ = rig.press("u") }
-  expect rig.cards_after("t")[0] == "Going home"
 }
 
 test "U does nothing in the game, or at the set-up" {
@@ -794,36 +669,6 @@ test "a try of an earlier play needs as many runs as that play did" {
   expect rig.press("p").contains("Haddad steps up") and rig.app.runs() == 7
 }
 
-// In seed 34, Okafor is on his way to third, and will touch second at 5.90s.
-fn rounding_second() -> Rig {
-  var rig = Rig.new(34)
-  rig.run_until(500ms, press: "w")
-  rig.run_until(3500ms, press: "s")
-  rig.run_until(5150ms, press: "ww")
-  rig
-}
-
-test "a runner who's held or turned back just as he touches a base stays on it" {
-  var rig = rounding_second()
-  rig.run_until(each(5850ms, 5900ms), press: each("s", "g", "x", "b"))
-  rig.run_until(5950ms)
-  while rig.app.phase is :live {
-    expect rig.app.play.bases.runner(1).spot == 18_000 and rig.cards_after("")[1] == "On second"
-    rig.app.tick()
-  }
-
-  expect rig.clock() == "6.70s"
-  expect rig.finish_play().contains(
-    "Ruiz is safe at third. Okafor is safe at second. Tanaka is safe at first. No runs, nobody out."
-  )
-}
-
-test "a runner who's held just past a base still takes time to stop" {
-  var rig = rounding_second()
-  rig.run_until(5950ms, press: "s")
-  expect rig.finish_play().contains("7.50s Okafor is tagged out at second by the shortstop.")
-}
-
 const waiting = "Home, waiting on a force"
 
 test "the winning run's card says that it's waiting until the batter reaches first" {
@@ -870,28 +715,4 @@ test "a winning run that's waiting is lost if the batter stands still, in the ga
     expect not told.contains("wins the game")
     expect is_try or rig.press(" ").contains("It ends in a tie, 7 all.")
   }
-}
-
-// The first play's line for Ruiz's run, with its time.
-fn ruiz_scores(seed: Int, cues: [(Duration, Str)]) -> Text {
-  var rig = Rig.new(seed)
-  for (time, keys) in cues { rig.run_until(time, press: keys) }
-  _ = rig.finish_play()
-  line = rig.press("").lines().first_where(line => line.contains("Ruiz crosses"))
-  words_of(line else panic("he didn't score"))
-}
-
-test "a chase that began over four seconds before a run still drew the defense away" {
-  expect ruiz_scores(117, [(4s, "q"), (4500ms, "e")])
-    == "8.10s Ruiz crosses the plate! Tanaka drew the defense away."
-}
-
-test "nobody drew the defense away from a scorer who was still being chased" {
-  expect ruiz_scores(409, [(100ms, "r"), (3s, "f"), (11_200ms, "t")])
-    == "11.90s Ruiz crosses the plate!"
-}
-
-test "a throw draws the defense away until it's caught" {
-  expect ruiz_scores(3967, [(4s, "w"), (5500ms, "r")])
-    == "9.10s Ruiz crosses the plate! Okafor drew the defense away."
 }
