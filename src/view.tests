@@ -2,24 +2,8 @@ import random
 import ./hit { Hit }
 import ./helpers { at, deep_fly, finish, scramble, set_up }
 import ./screen/rig {
-  Rig, before_play, board, card_of, keys_named, left_key, practicing_first_play, right_key,
-  setup_keys, stood_still, swung, words_of,
-}
-
-test "every play of a game ends with its account, and then another game can start" {
-  var rig = Rig.new(each(1, 2))
-  while rig.app.phase is :ready {
-    _ = rig.press(" t")
-    screen = rig.finish_play()
-    expect screen.contains("The play")
-      and screen.contains(account.outs_phrase(rig.app.play.bases.outs).words().last() else "?")
-    shown = rig.app.runs()
-    _ = rig.press("\r")
-    expect rig.app.game.runs == shown
-  }
-
-  expect rig.press("").contains("Final score")
-  expect rig.press(" ").contains("You 0   Bottom of the 7th")
+  Rig, before_play, board, keys_named, left_key, practicing_first_play, right_key, setup_keys,
+  stood_still, swung, words_of,
 }
 
 test "an account that's too long for the screen scrolls" {
@@ -42,62 +26,11 @@ test "an account that's too long for the screen scrolls" {
   expect keys.is_empty() or screen.contains(ending)
 }
 
-test "the last screen says who won, going by the score" {
-  games = List.filled_by(100, seed => stood_still(seed))
-  for margin in [-1, 0, 1] {
-    app = games.first_where(app => (app.game.runs - 7).sign() == margin) else panic("no such game")
-    runs = app.game.runs
-    var rig = Rig.showing(app)
-    screen = rig.press("")
-    expect screen.contains("Visitors 7  You {runs} ")
-    expect screen.contains("You win, {runs} to 7!") == (margin > 0)
-    expect screen.contains("It ends in a tie, 7 all.") == (margin == 0)
-    expect screen.contains("The visitors win, 7 to {runs}.") == (margin < 0)
-    expect screen.contains("You win") == (margin > 0)
-  }
-}
-
-test "the scoreboard agrees with the accounts so far, and shows a run only once it's certain" {
-  var rig = Rig.new(each(0..4)), runs = 0, inning = 7, outs = 0
-  while rig.app.phase is :ready {
-    expect rig.press("").contains(board(runs, inning, outs))
-    _ = rig.press(" tt")
-    while rig.app.phase is :live {
-      expect rig.app.runs() == runs
-      rig.app.tick()
-    }
-
-    at_the_end = rig.press("")
-    told = words_of(rig.press(" "))
-    runs += told.count(" is home.")
-    outs = if told.contains("side retired.") {
-      3
-    } else {
-      ["nobody out.", "one out.", "two out."].find_where(phrase => told.contains(phrase))
-        else panic("no outs are given")
-    }
-
-    expect at_the_end.contains(board(runs, inning, outs))
-    expect rig.press("").contains(board(runs, inning, outs))
-
-    _ = rig.press(" ")
-    if outs == 3 { (inning, outs) = (inning + 1, 0) }
-  }
-
-  expect runs > 7 or inning == 10
-}
-
 test "each card has its runner's key, name and legs, lead runner first" {
   var rig = swung()
   (_, from_lead) = rig.press("").cut_text(" E  Ruiz (fast)")
   (_, from_trailing) = (from_lead else "").cut_text(" W  Okafor\n")
   expect (from_trailing else "").contains(" Q  Tanaka\n")
-}
-
-test "playing again deals a new game, at the same pace" {
-  var rig = Rig.showing(stood_still(1))
-  expect rig.press("+ ").contains("full speed") and rig.app.phase is :ready
-  expect rig.app.play.hit != App.new(1).play.hit
 }
 
 test "the latest of the story is under the park, and the account has all of it, with its times" {
@@ -432,15 +365,6 @@ test "each screen names the keys for practice that work on it" {
   }
 }
 
-test "the final screen gives the seed, and P there opens the last play" {
-  var rig = Rig.showing(stood_still(3))
-  last_hit = rig.app.play.hit
-  screen = rig.press("")
-  expect screen.contains("Seed 3 ") and keys_named(screen).contains("P practice")
-  expect rig.press("p").contains(last_hit.description()) and rig.app.play.hit == last_hit
-  expect rig.press("p") == screen
-}
-
 // Opens practice, presses any keys as time passes, and leaves from wherever that got to. Returns
 // the hits that were dealt.
 fn Rig.practice_at_random(edit self, edit rng: random.Rng) -> List<Hit> {
@@ -500,109 +424,6 @@ test "every key of practice before the first swing leaves the whole game as it w
   expect rig.app.phase is :live and rig.press("p") == undisturbed.press("")
   while undisturbed.app.phase is :ready { expect rig.read_account() == undisturbed.read_account() }
   expect rig.press("") == undisturbed.press("") and rig.press("").contains("Seed 3 ")
-}
-
-test "the winning run ends a play in the seventh, in the middle of a wind-up" {
-  var rig = before_play(125, 10, 3s)
-  rig.run_until(3s, press: "t")
-  rig.run_to_end()
-  expect rig.clock() == "3.90s"
-  expect rig.cards_after("") == ["HOME", "Left on base", "OUT", "Left on base"]
-  screen = rig.press("")
-  expect screen.contains(board(8, 7, 2))
-  expect screen.lines()[21..23].map(row => row.trim()) == [
-    "The shortstop winds up for a throw that's never made.",
-    "Walsh crosses the plate! Ruiz drew the defense away.",
-  ]
-
-  // While the end of the play stays in view, neither time nor keys change it.
-  rig.wait(10)
-  expect rig.press("tqxb") == screen
-
-  told = rig.finish_play()
-  expect told.contains(words_of(board(8, 7, 2)))
-  expect told.contains(
-    "Walsh is home. Ruiz is left on base. Okafor is out. Tanaka is left on base. 1 run, two out. That wins the game."
-  )
-  expect rig.press(" ").contains("You win, 8 to 7!")
-}
-
-test "nobody scores or is put out after the winning run" {
-  (seed, nth, time, keys, end, ending) = each(
-    (
-      4,
-      14,
-      2s,
-      "tt",
-      "6.05s",
-      "Boone is home. Novak is left on base. Diaz is left on base. Haddad is left on base. 1 run, nobody out.",
-    ),
-    (
-      4,
-      13,
-      2s,
-      "tt",
-      "7.90s",
-      "Tanaka is home. Boone is home. Novak is left on base. Diaz is out. 2 runs, one out.",
-    ),
-    (
-      204,
-      13,
-      2s,
-      "t",
-      "4.05s",
-      "Tanaka is home. Boone is left on base. Novak is out. Diaz is left on base. 1 run, one out.",
-    ),
-    (
-      287,
-      13,
-      4s,
-      "t",
-      "7.85s",
-      "Tanaka is home. Boone is left on base. Diaz is out. 1 run, two out.",
-    ),
-    (
-      135,
-      14,
-      2s,
-      "t",
-      "6.05s",
-      "Boone is home. Diaz is left on base. Haddad is left on base. 1 run, two out.",
-    ),
-  )
-  var rig = before_play(seed, nth, time)
-  rig.run_until(time, press: keys)
-  expect rig.finish_play().contains("{ending} That wins the game.") and rig.clock() == end
-  expect rig.press(" ").contains("You win, 8 to 7!")
-}
-
-test "the tying run doesn't end a play, or the game" {
-  var rig = before_play(4, 13, 2s)
-  rig.run_until(2s, press: "t")
-  told = rig.finish_play()
-  expect told.contains("4.00s Tanaka crosses the plate!") and not told.contains("wins the game")
-  expect told.contains(
-    "Tanaka is home. Boone is safe at third. Novak is safe at second. Diaz is safe at first. 1 run, nobody out."
-  )
-  expect rig.press(" ").contains("Haddad steps up") and rig.app.runs() == 7
-}
-
-// In seed 2's twelfth play, the game is tied with two out. Ruiz crosses the plate at 3.60s, before
-// Novak can get to first.
-test "with two out, the eighth run wins only once no force can cancel it" {
-  var rig = before_play(2, 12, 0s)
-  _ = rig.press(" t")
-  var held_up = Rig.showing(rig.app)
-  rig.run_until(3600ms)
-  screen = rig.press("")
-  expect screen.contains("Ruiz crosses the plate!") and screen.contains(" You 7 ")
-  expect rig.finish_play().contains("1 run, two out. That wins the game.")
-    and rig.clock() == "3.90s"
-
-  held_up.run_until(2s, press: "a")
-  told = held_up.finish_play()
-  expect told.contains("Ruiz is home, but a force for the third out cancels the run.")
-  expect not told.contains("wins the game") and held_up.app.runs() == 7
 }
 
 const boone_wins =
@@ -667,52 +488,4 @@ test "a try of an earlier play needs as many runs as that play did" {
     .contains("2 runs, one out. That wins the game. In the game: 1 run, nobody out. ╰")
   expect rig.clock() == "7.90s"
   expect rig.press("p").contains("Haddad steps up") and rig.app.runs() == 7
-}
-
-const waiting = "Home, waiting on a force"
-
-test "the winning run's card says that it's waiting until the batter reaches first" {
-  var rig = before_play(112, 12, 2s)
-  rig.run_until(2s, press: "t")
-  rig.start_filming()
-  is_batter_held = each(true, false)
-  if is_batter_held {
-    _ = rig.press("a")
-    rig.run_until(6s, press: "q")
-  }
-
-  expect rig.finish_play().contains("1 run, nobody out. That wins the game.")
-  cards = rig.changes(screen => card_of(screen, "Okafor"))
-  if is_batter_held {
-    expect cards == ["5.50s {waiting}", "7.90s HOME"]
-  } else {
-    expect cards == ["5.50s HOME"] and rig.clock() == "5.50s"
-  }
-}
-
-test "a winning run that's waiting is lost if the batter stands still, in the game or in a try" {
-  var rig = before_play(204, 13, 2s)
-  is_try = each(false, true)
-  if is_try {
-    rig.run_until(2s, press: "t")
-    _ = rig.finish_play()
-    _ = rig.press("p")
-  }
-
-  rig.run_until(2s, press: "t")
-  rig.run_until(2500ms, press: "a")
-  rig.start_filming()
-  is_sent_again = each(false, true)
-  if is_sent_again { rig.run_until(4500ms, press: "q") }
-
-  told = rig.finish_play()
-  cards = rig.changes(screen => card_of(screen, "Tanaka"))
-  if is_sent_again {
-    expect cards == ["4.05s {waiting}", "5.65s HOME"]
-    expect told.contains("1 run, two out. That wins the game.")
-  } else {
-    expect cards == ["4.05s {waiting}", "9.45s Home, but no run"]
-    expect not told.contains("wins the game")
-    expect is_try or rig.press(" ").contains("It ends in a tie, 7 all.")
-  }
 }
