@@ -11,6 +11,14 @@ with Env = FakeEnv.new(),
   Stdout, Console = FakeStdout.new(),
   Terminal = FakeTerminal.new()
 
+// What a terminal was showing as the program ended.
+fn last_screen() -> Text {
+  var screen = tui.Pane.new(80, 24, 0)
+  (shown, _) = Stdout.out.cut_bytes("\x1b[?1049l")  // This leaves the game's screen.
+  _ = screen.push(shown)
+  screen.frame(0).text()
+}
+
 test "Esc quits, and the terminal is put back" {
   // If the Esc were lost, the program would rightly keep running.
   run_as_written()
@@ -18,6 +26,13 @@ test "Esc quits, and the terminal is put back" {
   Stdin.after(2s, "\x1b")
   expect main() == 0 and Terminal.mode is :normal
   expect Stdout.out.contains("Everybody Keep Running")
+}
+
+test "Esc quits while the terminal is too small" {
+  run_as_written()
+  Terminal.columns = 79
+  Stdin.after(1s, "\x1b")
+  expect main() == 0 and last_screen().contains("Please make the terminal at least 80 by 24")
 }
 
 test "a key that's typed with Alt held down doesn't quit the game" {
@@ -52,9 +67,11 @@ test "--seed chooses the game" {
   Stdin.after(1s, "  ")
   Stdin.after(1200ms, "\x1b")
   _ = main()
+  expect last_screen().contains("Tanaka hits {App.new(seed).play.hit.description()}.")
+}
 
-  var screen = tui.Pane.new(80, 24, 0)
-  (shown, _) = Stdout.out.cut_bytes("\x1b[?1049l")  // This leaves the game's screen.
-  _ = screen.push(shown)
-  expect screen.frame(0).text().contains("Tanaka hits {App.new(seed).play.hit.description()}.")
+test "a seed that isn't an integer is refused" {
+  Env.arguments = ["--seed", "x"]
+  expect main() == 2 and Stdout.out.is_empty()
+  expect Log.lines == ["keep-running: --seed has to be an integer (see --help)"]
 }

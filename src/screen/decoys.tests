@@ -1,4 +1,4 @@
-// Whom the account credits with drawing the defense away from a run.
+// Whom the fielders are shown to be after, and who is credited with drawing them away from a run.
 import ./rig { Rig, words_of }
 
 // The account of the game's nth play, if no order is ever given.
@@ -44,4 +44,37 @@ test "nobody drew the defense away from a scorer who was still being chased" {
 test "a throw draws the defense away until it's caught" {
   expect ruiz_scores(3967, [(4s, "w"), (5500ms, "r")])
     == "9.10s Ruiz crosses the plate! Okafor drew the defense away."
+}
+
+// In seed 56638, the fielders go after Tanaka, Ruiz and Okafor in turn.
+fn three_pursuits() -> Rig {
+  var rig = Rig.new(56_638)
+  rig.start_filming()
+  for (time, key) in [(1s, "t"), (3s, "t"), (3500ms, "v"), (7500ms, "r")] {
+    rig.run_until(time, press: key)
+  }
+
+  rig
+}
+
+test "nobody gets the credit if the scorer was chased until exactly four seconds before the run" {
+  var rig = three_pursuits()
+  told = rig.finish_play()
+  expect told.contains("Ruiz is home. Okafor is out. Tanaka is out. 1 run, two out. ╰")
+  expect rig.press("").lines().map(line => words_of(line)).has("9.75s Ruiz crosses the plate!")
+}
+
+// Whose cards have the mark of the runner that the fielders are after.
+fn marked(screen: Str) -> Text {
+  rows = screen.lines().filter(row => row.contains("◄ ball"))
+  names = ["Tanaka", "Okafor", "Ruiz"].filter(name => rows.any(row => row.contains(name)))
+  if names.is_empty() { "nobody" } else { names.join(" ") }
+}
+
+// The catcher takes a throw for Ruiz at 3.75s, and doesn't set off until 4.00s.
+test "a card is marked while the fielders are after its runner, with no break at a catch" {
+  var rig = three_pursuits()
+  rig.run_to_end()
+  expect rig.changes(screen => marked(screen))
+    == ["1.00s Tanaka", "2.25s nobody", "2.50s Ruiz", "5.75s Okafor", "10.00s nobody"]
 }

@@ -46,3 +46,15 @@ test "opening the guide pauses a play, and orders are ignored until it's closed"
   expect rig.press("?e").contains("Must advance")
   expect rig.press(" ").contains("resume") and rig.goals() == [1, 1, 2]
 }
+
+test "H opens and closes the guide in either case, and Enter resumes the play" {
+  var rig = Rig.new(3)
+  rig.run_until(1s)
+  expect rig.press("h").contains("Must advance")
+  screen = rig.press("H")
+  expect not screen.contains("Must advance") and screen.contains("Space resume")
+  rig.wait(5)
+  expect rig.clock() == "1.00s" and rig.press("\r").contains("Space pause")
+  rig.wait(5)
+  expect rig.clock() == "1.25s"
+}

@@ -2,7 +2,7 @@
 import random
 import /src/app { App }
 import /src/bases { Order }
-import ./rig { Rig, swung, words_of }
+import ./rig { Rig, card_of, swung, words_of }
 
 test "nothing moves, and orders are ignored, until the swing" {
   var rig = Rig.new(1)
@@ -104,6 +104,20 @@ test "the game waits while the terminal is too small" {
   expect rig.press("").contains("at least 80 by 24")
   rig.wait(5)
   expect rig.app.play.tick == 0
+}
+
+test "keys that are typed while the terminal is too small do nothing, then or later" {
+  var rig = Rig.new(3)
+  rig.run_until(1s)
+  screen = rig.press("")
+  rig.session.resize((79, 24))
+  _ = rig.press("R ?P")
+  rig.wait(20)
+
+  rig.session.resize((80, 24))
+  expect rig.press("") == screen and rig.clock() == "1.00s"
+  rig.wait(5)
+  expect rig.clock() == "1.25s" and card_of(rig.press(""), "Ruiz") == "On third"
 }
 
 test "mashing keys gets through a game, and nothing on the screen is cut short" {

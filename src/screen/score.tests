@@ -78,3 +78,14 @@ test "playing again deals a new game, at the same pace" {
   expect rig.press("+ ").contains("full speed") and rig.app.phase is :ready
   expect rig.app.play.hit != App.new(1).play.hit
 }
+
+test "the game after the largest seed's has the smallest seed" {
+  var rig = Rig.showing(stood_still(9_223_372_036_854_775_807))
+  screen = rig.press("")
+  expect screen.contains("The visitors win, 7 to 4.")
+  expect screen.contains("Seed 9223372036854775807 ")
+
+  _ = rig.press(" ")
+  while rig.app.phase is :ready { _ = rig.read_account() }
+  expect rig.press("").contains("Seed -9223372036854775808 ")
+}

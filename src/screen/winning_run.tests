@@ -151,3 +151,30 @@ test "a winning run that's waiting is lost if the batter stands still, in the ga
     expect is_try or rig.press(" ").contains("It ends in a tie, 7 all.")
   }
 }
+
+test "a winning run that's waiting stands if the third out is a tag" {
+  var rig = before_play(21, 16, 2s)
+  rig.run_until(2s, press: "t")
+  rig.run_until(3s, press: "aw")
+  rig.start_filming()
+  told = rig.finish_play()
+  expect rig.changes(screen => card_of(screen, "Novak")) == ["5.90s {waiting}", "9.50s HOME"]
+  expect told.contains("5.90s Novak crosses the plate!")
+  expect told.contains("9.50s Haddad is tagged out at third")
+  expect told.contains(
+    "Novak is home. Haddad is out. Walsh is left on base. 1 run, side retired. That wins the game."
+  )
+  expect rig.press(" ").contains("You win, 8 to 7!")
+}
+
+test "a winning run that's waiting is lost to a force at third" {
+  var rig = before_play(1396, 16, 3s)
+  rig.run_until(3s, press: "t")
+  rig.start_filming()
+  told = rig.finish_play()
+  expect rig.changes(screen => card_of(screen, "Diaz"))
+    == ["6.30s {waiting}", "6.40s Home, but no run"]
+  expect told.contains("6.30s Diaz crosses the plate!")
+  expect told.contains("6.40s Haddad is forced out at third by the pitcher.")
+  expect rig.press(" ").contains("It ends in a tie, 7 all.")
+}
