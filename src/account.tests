@@ -335,23 +335,16 @@ test "a run that counts is credited to the last unforced teammate who was pursue
   }
 }
 
-test "the summary gives each runner's base, and the runs and outs" {
+test "the summary ends with the runs and outs" {
   (start, cues) = scramble(each(0..500))
-  play = finish(start, cues)
-  text = summary(play, names())
-  for who, name in names() {
-    if play.bases.outs < 3 and play.bases.is_running(who) {
-      expect text.contains("{name} is safe at {base_words[play.bases.runner(who).spot / 9000]}.")
-    }
-  }
-
+  text = summary(finish(start, cues), names())
   runs = ["No runs", "1 run", "2 runs", "3 runs", "4 runs"][text.count(" is home.")]
   outs =
     ["nobody out", "one out", "two out", "side retired"][start.bases.outs + text.count(" is out.")]
   expect text.ends_with(" {runs}, {outs}.")
 }
 
-test "the summary names only a base that the runner is standing on, and none after a third out" {
+test "the summary names the base that each runner is standing on, and none after a third out" {
   (start, cues) = scramble(each(0..500))
   play = finish(start, if each(true, false) { cues } else { [] })
   sentences = summary(play, names()).split_text(". ")

@@ -47,7 +47,7 @@ test "a forced runner who was stopped by their own key goes again with everyone"
 }
 
 // A fly has just been caught, and the runner from first is still going full tilt for second.
-fn caught_off_first() -> App {
+fn running_at_catch() -> App {
   var app = playing(set_up(deep_fly, 0, [1]), 70)
   app.give_order(1, :send)
   while app.play.bases.flight is :in_air { app.tick() }
@@ -56,7 +56,7 @@ fn caught_off_first() -> App {
 }
 
 test "orders to everyone make no difference to a runner who's going back, then or afterward" {
-  var left_alone = caught_off_first()
+  var left_alone = running_at_catch()
   if each(true, false) {
     // This one is going back because of a key, and not the catch.
     left_alone.give_order(1, :send)
@@ -76,7 +76,7 @@ test "orders to everyone make no difference to a runner who's going back, then o
 }
 
 test "a runner who has tagged up goes with everyone again" {
-  var app = caught_off_first()
+  var app = running_at_catch()
   while app.play.bases.entries[1].must_tag_up { app.tick() }
   app.give_order_to_all(:send)
   expect app.goals()[1] == 2
@@ -90,7 +90,7 @@ test "a runner who owes a tag-up but was sent on or held takes orders with every
     (:send, :send, 3),
     (:hold, :send, 2),
   )
-  var app = caught_off_first()
+  var app = running_at_catch()
   app.give_order(1, own)
   app.give_order_to_all(order)
   expect app.goals()[1] == goal

@@ -1,7 +1,7 @@
 import ./bases { Order }
 import ./helpers {
-  any_play, deep_fly, film_of, grounder_to_short, needing, scramble, set_up, single_to_left,
-  two_home_before_force,
+  any_play, deep_fly, film_of, give_cues, grounder_to_short, needing, scramble, set_up,
+  single_to_left, two_home_before_force,
 }
 
 fn Play.run(edit self, ticks: Int) {
@@ -81,10 +81,7 @@ test "a runner who's said to be on a base stays until sent, turned back, forced 
   order = each(Order.hold, Order.turn_back)
   var play = copy start
   while not play.is_over() {
-    for cue in cues {
-      if cue.tick == play.tick { play.give_order(cue.who, cue.order) }
-    }
-
+    give_cues(edit play, cues)
     for who in 0..4 {
       runner = play.bases.runner(who)
       if runner.is_on_base() and runner.velocity != 0 { play.give_order(who, order) }

@@ -22,12 +22,16 @@ pub fn set_up(hit: Hit, outs: Outs, occupied: [Int], runs_to_win: RunsToWin? = n
   Play.new(hit, Bases.new(outs, 132, on_base, runs_to_win), [:average; 9])
 }
 
+// Gives the orders that are due at the play's tick.
+pub fn give_cues(edit play: Play, cues: [Cue]) {
+  for cue in cues {
+    if cue.tick == play.tick { play.give_order(cue.who, cue.order) }
+  }
+}
+
 pub fn finish(take play: Play, cues: [Cue]) -> Play {
   while not play.is_over() {
-    for cue in cues {
-      if cue.tick == play.tick { play.give_order(cue.who, cue.order) }
-    }
-
+    give_cues(edit play, cues)
     play.step()
     expect play.tick < 2000
   }
@@ -144,10 +148,7 @@ pub fn film(seed: Int) -> List<Play> {
 pub fn film_of(start: Play, cues: [Cue]) -> List<Play> {
   var play = copy start, frames: List<Play> = [start]
   while not play.is_over() {
-    for cue in cues {
-      if cue.tick == play.tick { play.give_order(cue.who, cue.order) }
-    }
-
+    give_cues(edit play, cues)
     play.step()
     frames.push(play)
     expect play.tick < 2000

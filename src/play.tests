@@ -1,7 +1,7 @@
 import ./bases { Outs }
 import ./helpers {
-  any_play, at, deep_fly, fates, film, film_of, finish, grounder_to_short, needing, scramble,
-  set_up, single_to_left,
+  any_play, at, deep_fly, fates, film, film_of, finish, give_cues, grounder_to_short, needing,
+  scramble, set_up, single_to_left,
 }
 
 fn outs(play: Play) -> List<Out> {
@@ -163,10 +163,7 @@ fn umpire(seed: Int) {
   (start, cues) = scramble(seed)
   var play = copy start, left_early = [false; 4]
   while not play.is_over() {
-    for cue in cues {
-      if cue.tick == play.tick { play.give_order(cue.who, cue.order) }
-    }
-
+    give_cues(edit play, cues)
     before = play.bases
     logged = play.log.size
     play.step()
