@@ -1,10 +1,10 @@
 import ./field
 import ./helpers {
-  any_play, at, dash_from_third, deep_fly, film, film_of, finish, free_for_all, grounder_to_short,
-  late_break, needing, scramble, set_up, single_to_left, two_home_before_force,
+  at, deep_fly, finish, grounder_to_short, set_up, single_to_left, two_home_before_force,
 }
 import ./hit { Hit }
 import ./play { Plan, Toss }
+import ./random_plays { Family, random_play, random_play_by_turns }
 
 fn names() -> Names { ["Abe", "Bo", "Cy", "Dot"] }
 
@@ -87,8 +87,7 @@ test "while the play goes on, a throw is told as soon as its wind-up starts" {
 }
 
 test "the story has a line for each out and each runner who got home, and no others" {
-  (start, cues) = scramble(each(0..500))
-  play = finish(start, cues)
+  play = random_play(:scramble, each(0..500)).ending()
   lines = story(play, names())
   for who, name in names() {
     fate = play.bases.fate(who)
@@ -100,9 +99,9 @@ test "the story has a line for each out and each runner who got home, and no oth
 }
 
 test "every line fits under the park on the narrowest screen" {
-  (start, cues) = scramble(each(0..500))
+  play = random_play(:scramble, each(0..500)).ending()
   longest_names: Names = ["Tanaka", "Okafor", "Haddad", "Tanaka"]
-  for line in story(finish(start, cues), longest_names) { expect line.text.char_count() <= 78 }
+  for line in story(play, longest_names) { expect line.text.char_count() <= 78 }
 }
 
 fn call(out: Out) -> Text { sentence(:put_out(:catcher, 1, out), names()) }
@@ -152,7 +151,7 @@ fn is_placed_right(text: Str, frame: Play, who: Origin) -> Bool {
 }
 
 test "each out, run and turn is told at the time and the place where it happened" {
-  frames = film(each(0..500))
+  frames = random_play(:scramble, each(0..500)).film()
   lines = story(frames[frames.size - 1], names())
   for who, name in names() {
     var heading = 0
@@ -214,9 +213,7 @@ fn touches_seen(frames: [Play]) -> List<Touch> {
 }
 
 test "the account has each pickup, catch and throw that was made, in order, and no others" {
-  seed = each(0..500)
-  (start, cues) = if each(true, false) { scramble(seed) } else { dash_from_third(seed) }
-  frames = film_of(start, cues)
+  frames = random_play(each(Family.scramble, Family.dash_from_third), each(0..500)).film()
   expect touches_told(story(frames[frames.size - 1], names())) == touches_seen(frames)
 }
 
@@ -282,9 +279,7 @@ fn pursued(frames: [Play], run: Size) -> List<(Origin, Bool)> {
 }
 
 test "a play's pursuits cover just the ticks in which the fielders were after each runner" {
-  seed = each(0..500)
-  (start, cues) = if each(true, false) { scramble(seed) } else { late_break(seed) }
-  frames = film_of(start, cues)
+  frames = random_play(each(Family.scramble, Family.late_break), each(0..500)).film()
   pursuits = frames[frames.size - 1].pursuits
   for frame in frames[..frames.size - 1] {
     covering = pursuits.filter(each => each.from <= frame.tick < each.until)
@@ -299,21 +294,14 @@ test "a play's pursuits cover just the ticks in which the fielders were after ea
 }
 
 test "a fielder who goes on to race another runner to the same base is after them, untold" {
-  (start, cues) = scramble(2858)
-  play = finish(start, cues)
+  play = random_play(:scramble, 2858).ending()
   expect told(play).contains("races Cy to third") and not told(play).contains("races Dot")
   expect play.pursuits[..2].map(each => (each.who, each.was_forced)) == [(2, true), (3, false)]
 }
 
 test "a run that counts is credited to the last unforced teammate who was pursued, and no other is" {
-  seed = each(0..500)
-  (start, cues) = match each(0..3) {
-    0 => scramble(seed)
-    1 => free_for_all(seed)
-    else => late_break(seed)
-  }
-
-  frames = film_of(start, cues)
+  family = each(Family.scramble, Family.free_for_all, Family.late_break)
+  frames = random_play(family, each(0..500)).film()
   play = frames[frames.size - 1]
   lines = story(play, names())
   for index, happening in play.log {
@@ -336,17 +324,16 @@ test "a run that counts is credited to the last unforced teammate who was pursue
 }
 
 test "the summary ends with the runs and outs" {
-  (start, cues) = scramble(each(0..500))
-  text = summary(finish(start, cues), names())
+  script = random_play(:scramble, each(0..500))
+  text = summary(script.ending(), names())
   runs = ["No runs", "1 run", "2 runs", "3 runs", "4 runs"][text.count(" is home.")]
-  outs =
-    ["nobody out", "one out", "two out", "side retired"][start.bases.outs + text.count(" is out.")]
+  outs = ["nobody out", "one out", "two out", "side retired"][script.outs + text.count(" is out.")]
   expect text.ends_with(" {runs}, {outs}.")
 }
 
 test "the summary names the base that each runner is standing on, and none after a third out" {
-  (start, cues) = scramble(each(0..500))
-  play = finish(start, if each(true, false) { cues } else { [] })
+  script = random_play(:scramble, each(0..500))
+  play = if each(true, false) { script.ending() } else { finish(script.start(), []) }
   sentences = summary(play, names()).split_text(". ")
   for who, name in names() {
     if not play.bases.is_running(who) { continue }
@@ -372,9 +359,10 @@ test "a winning run" {
 }
 
 test "a run that would have won is told just as any other that a force cancels" {
-  (start, cues) = (set_up(single_to_left, 2, [3]), [at(0, 3, :send), at(40, 0, :hold)])
-  play = finish(needing(1, start), cues)
-  expect told(play) == told(finish(start, cues)) and told(play).contains("cancels the run")
+  cues = [at(0, 3, :send), at(40, 0, :hold)]
+  play = finish(set_up(single_to_left, 2, [3], runs_to_win: 1), cues)
+  expect told(play) == told(finish(set_up(single_to_left, 2, [3]), cues))
+  expect told(play).contains("cancels the run")
 }
 
 test "a runner who follows the winning run home while it waits on a force" {
@@ -389,8 +377,8 @@ test "a runner who follows the winning run home while it waits on a force" {
 }
 
 test "a play that could win has just the throws that were made, and says so only if it won" {
-  (start, cues) = any_play(each(0..1500))
-  frames = film_of(needing(1, start), cues)
+  script = random_play_by_turns(each(0..1500))
+  frames = script.film(runs_to_win: 1)
   play = frames[frames.size - 1]
   lines = story(play, names())
   expect touches_told(lines) == touches_seen(frames)
@@ -398,7 +386,7 @@ test "a play that could win has just the throws that were made, and says so only
 
   text = summary(play, names())
   if play.bases.runs() == 0 {
-    expect told(play) == told(finish(start, cues))
+    expect told(play) == told(script.ending())
     return
   }
 

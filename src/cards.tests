@@ -1,8 +1,8 @@
 import ./bases { Order }
 import ./helpers {
-  any_play, deep_fly, film_of, give_cues, grounder_to_short, needing, scramble, set_up,
-  single_to_left, two_home_before_force,
+  deep_fly, give_cues, grounder_to_short, set_up, single_to_left, two_home_before_force,
 }
+import ./random_plays { random_play, random_play_by_turns }
 
 fn Play.run(edit self, ticks: Int) {
   for _ in 0..ticks { @step() }
@@ -77,11 +77,11 @@ test "after a win, the cards say who is left on base, and whose run came too lat
 
 // Each runner is given `order` whenever they touch a base at speed, which random orders seldom hit.
 test "a runner who's said to be on a base stays until sent, turned back, forced or tagging up" {
-  (start, cues) = scramble(each(0..1500))
+  script = random_play(:scramble, each(0..1500))
   order = each(Order.hold, Order.turn_back)
-  var play = copy start
+  var play = script.start()
   while not play.is_over() {
-    give_cues(edit play, cues)
+    give_cues(edit play, script.cues)
     for who in 0..4 {
       runner = play.bases.runner(who)
       if runner.is_on_base() and runner.velocity != 0 { play.give_order(who, order) }
@@ -99,9 +99,9 @@ test "a runner who's said to be on a base stays until sent, turned back, forced 
 }
 
 test "only the winning run's card says that it's waiting, and it says HOME only of a game that's won" {
-  (start, cues) = any_play(each(0..900))
+  script = random_play_by_turns(each(0..900))
   needed = each(1, 2)
-  for frame in film_of(needing(needed, start), cues) {
+  for frame in script.film(runs_to_win: needed) {
     scorers = frame.log.filter_map(each => if each.event is :scored(who) { who } else { none })
     for runs_before, who in scorers {
       card = status(frame, who)

@@ -1,5 +1,6 @@
 import /test/coach { shrewd }
-import ./helpers { at, finish, grounder_to_short, scramble, set_up, single_to_left }
+import ./helpers { at, finish, grounder_to_short, set_up, single_to_left }
+import ./random_plays { random_play }
 
 // Doesn't touch a key.
 fn idle(take play: Play) -> Play { finish(play, []) }
@@ -121,7 +122,7 @@ fn agree_while_both_last<T: Equal>(these: [T], those: [T]) -> Bool {
 }
 
 test "a seed deals the same game however the runners are ordered about" (seed: Int, style: Int) {
-  cues = scramble(style).1
+  cues = random_play(:scramble, style).cues
   (still, busy) = (dealt(seed, play => idle(play)), dealt(seed, play => finish(play, cues)))
   expect agree_while_both_last(still.hits, busy.hits)
   expect agree_while_both_last(still.openings, busy.openings)

@@ -1,5 +1,6 @@
-import ./helpers { deep_fly, scramble, set_up, single_to_left }
+import ./helpers { deep_fly, set_up, single_to_left }
 import ./hit { Hit }
+import ./random_plays { random_play }
 
 fn picture(take play: Play, ticks: Int, size: (Int, Int) = (52, 20)) -> Text {
   for _ in 0..ticks { play.step() }
@@ -24,7 +25,8 @@ test "a fly shows where it will land, and a throw where it's going" {
 }
 
 test "any play can be drawn at any size" (seed: Int, ticks: u8, columns: u8, rows: u8) {
-  _ = picture(scramble(seed).0, ticks, (columns, rows % 64))
+  shown = picture(random_play(:scramble, seed).start(), ticks, (columns, rows % 64))
+  expect shown.lines().size <= rows % 64
 }
 
 test "a fielder who arrives at a base doesn't run into another's label" {

@@ -1,8 +1,8 @@
 import ./bases { Outs }
 import ./helpers {
-  any_play, at, deep_fly, fates, film, film_of, finish, give_cues, grounder_to_short, needing,
-  scramble, set_up, single_to_left,
+  at, deep_fly, fates, finish, give_cues, grounder_to_short, set_up, single_to_left,
 }
+import ./random_plays { random_play, random_play_by_turns }
 
 fn outs(play: Play) -> List<Out> {
   play.log.filter_map(each => if each.event is :put_out(_, _, out) { out } else { none })
@@ -160,10 +160,10 @@ test "the relay looks at everyone on taking the ball, and no other receiver does
 
 // Watches a play as an umpire would, and checks each call against what was on the field.
 fn umpire(seed: Int) {
-  (start, cues) = scramble(seed)
-  var play = copy start, left_early = [false; 4]
+  script = random_play(:scramble, seed)
+  var play = script.start(), left_early = [false; 4]
   while not play.is_over() {
-    give_cues(edit play, cues)
+    give_cues(edit play, script.cues)
     before = play.bases
     logged = play.log.size
     play.step()
@@ -177,7 +177,7 @@ fn umpire(seed: Int) {
     for happening in play.log[logged..] { check_call(play, before, left_early, happening.event) }
   }
 
-  check_ending(start, play)
+  check_ending(script.start(), play)
 }
 
 fn check_call(play: Play, before: Bases, left_early: [Bool; 4], event: Event) {
@@ -225,8 +225,7 @@ test "however the runners are ordered about, every play ends and every call is r
 }
 
 test "a force that the fielders expect to win is won" {
-  (start, _) = scramble(each(0..1000))
-  play = finish(start, [])
+  play = finish(random_play(:scramble, each(0..1000)).start(), [])
   for happening in play.log {
     if happening.event is :threw(_, Throw { is_relay: false, .. }, _, some(race)) {
       expect play.bases.fate(race.who) == :out
@@ -244,7 +243,7 @@ fn was_jostled(frames: [Play], who: Origin) -> Bool {
 }
 
 test "a throw is caught when and where it was timed to be, and ahead of its runner" {
-  frames = film(each(0..600))
+  frames = random_play(:scramble, each(0..600)).film()
   for happening in frames[frames.size - 1].log {
     :threw(by, throw, base, race) = happening.event else continue
     arrival = happening.tick + throw.wind_up + throw.flight
@@ -279,7 +278,7 @@ fn is_quiet(play: Play) -> Bool {
 }
 
 test "a play ends at the third out, with nobody left running, or after a quiet 0.75 seconds" {
-  frames = film(each(0..600))
+  frames = random_play(:scramble, each(0..600)).film()
   for tick, frame in frames {
     is_anyone_running = frame.bases.entries.any(entry => entry.status is :running)
     has_been_quiet = tick >= 15 and frames[tick - 14..tick + 1].all(each => is_quiet(each))
@@ -337,7 +336,7 @@ test "a fielder who is a few steps from a force runs to the base, and not at the
 }
 
 test "a fielder only runs at a runner who has to be tagged" {
-  frames = film(each(0..600))
+  frames = random_play(:scramble, each(0..600)).film()
   for happening in frames[frames.size - 1].log {
     :chased(_, who) = happening.event else continue
     bases = frames[happening.tick].bases
@@ -346,7 +345,7 @@ test "a fielder only runs at a runner who has to be tagged" {
 }
 
 test "a fielder runs at a moving runner from within 50 feet, until a throw would win by 0.3 seconds" {
-  frames = film(each(0..600))
+  frames = random_play(:scramble, each(0..600)).film()
   for happening in frames[frames.size - 1].log {
     (by, who) = match happening.event {
       :chased(by, who) => (by, who)
@@ -448,11 +447,11 @@ fn is_same_on_field(one: Play, other: Play) -> Bool {
 }
 
 test "a play goes as it would with no score, up to the moment that its winning run is certain" {
-  (start, cues) = any_play(each(0..900))
-  in_full = film_of(start, cues)
+  script = random_play_by_turns(each(0..900))
+  in_full = script.film()
   ending = in_full[in_full.size - 1]
   for runs in 1..=2 {
-    frames = film_of(needing(runs, start), cues)
+    frames = script.film(runs_to_win: runs)
     last = frames[frames.size - 1]
     expect last.bases.is_won() == (ending.bases.runs() >= runs)
     expect last.bases.runs() == min(ending.bases.runs(), runs)

@@ -1,5 +1,6 @@
 // How the cards and the account are laid out. The tests of each rule are in screen/, by subject.
-import ./helpers { at, deep_fly, finish, scramble, set_up }
+import ./helpers { at, deep_fly, finish, set_up }
+import ./random_plays { random_play }
 import ./screen/rig { Rig, swung }
 
 test "each card has its runner's key, name and legs, lead runner first" {
@@ -43,11 +44,7 @@ test "the account has outs in red, runs in green and the rest plain" {
 }
 
 test "an account that's too long for the screen scrolls" {
-  plays = List.filled_by(300, seed => {
-    (start, cues) = scramble(seed)
-    finish(start, cues)
-  })
-
+  plays = List.filled_by(300, seed => random_play(:scramble, seed).ending())
   longest = plays.max_by(play => play.log.size) else panic("there are plays")
   names: Names = ["Abe", "Bo", "Cy", "Dot"]
   ending = account.story(longest, names).last()?.text else panic("there's always a hit")
