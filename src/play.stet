@@ -1,5 +1,5 @@
 // One play, from the crack of the bat until the ball is dead.
-part play/everyone
+part play/everyone, play/log
 
 import ./bases { Bases, Order, Origin, Status }
 import ./choice { Race, base_to_guard, best_race, race_with, tag_time }
@@ -21,21 +21,6 @@ const glance_period = 40
 // `rundown_margin` ticks.
 const rundown_range = 50.0
 const rundown_margin = 6
-
-pub type Out = forced(Base) | doubled_off(Base) | tagged(Spot)
-
-pub type Event =
-  | caught(Position)
-  | fielded(Position)
-  // With no race, the ball is just being returned to the infield.
-  | threw(Position, Throw, Base, Race?)
-  | carried(Position, Race)
-  | chased(Position, Origin)
-  | reversed(Origin, Base)
-  | put_out(Position, Origin, Out)
-  | scored(Origin)
-
-pub data Happening { tick: Size, event: Event }
 
 // One chase of a runner, race with them to a base, or throw for them from its wind-up to its catch.
 // `was_forced` is as of the tick `from`, and `until` is the tick at which it ended, or else now.
@@ -118,31 +103,6 @@ pub fn Play.ball_point(self) -> Point {
   }
 }
 
-// The runner whose play this event ends, and how.
-spec fn is_ending(event: Event, who: Origin, status: Status) -> Bool {
-  match event {
-    :caught(_) => who == 0 and status is :out
-    :put_out(_, runner, _) => who == runner and status is :out
-    :scored(runner) => who == runner and status is :home
-    else => false
-  }
-}
-
-spec fn endings(log: [Happening], who: Origin, status: Status) -> Int {
-  opaque
-  log.count(each => is_ending(each.event, who, status))
-}
-
-// The log has one entry for a runner who is out or home, which says so, and none for anyone else.
-spec fn is_logged(log: [Happening], who: Origin, status: Status) -> Bool {
-  endings(log, who, :out) == Int(status is :out)
-    and endings(log, who, :home) == Int(status is :home)
-}
-
-spec fn is_log_true(log: [Happening], bases: Bases) -> Bool {
-  every who in 0..4 { is_logged(log, who, bases.entries[who].status) }
-}
-
 // The runners move before the ball does, so a tie goes to the runner.
 pub fn Play.step(edit self) {
   claim if is_log_true(old @log, old @bases) { is_log_true(@log, @bases) }
@@ -160,17 +120,6 @@ pub fn Play.step(edit self) {
   @quiet_ticks = if is_ball_in and @bases.is_settled() { @quiet_ticks + 1 } else { 0 }
 }
 
-fn Play.record(edit self, event: Event) {
-  claim every who in 0..4 {
-    every status: Status {
-      endings(@log, who, status)
-        == endings(old @log, who, status) + Int(is_ending(event, who, status))
-    }
-  }
-
-  @log.push(Happening { tick: @tick, event })
-}
-
 fn Play.begin_pursuit(edit self, who: Origin) {
   @pursuits.push(Pursuit { who, was_forced: @bases.is_forced(who), from: @tick, until: @tick })
 }
@@ -186,30 +135,7 @@ fn Play.move_runners(edit self) {
 
   before = @bases
   @bases.step()
-  for who in reverse 0..4 {
-    // The log has caught up with the runners ahead, and not yet with the rest.
-    invariant every other in 0..4 {
-      if is_log_true(old @log, before) and other >= who {
-        is_logged(@log, other, @bases.entries[other].status)
-      }
-    }
-
-    invariant every other in 0..4 {
-      if is_log_true(old @log, before) and other < who {
-        is_logged(@log, other, before.entries[other].status)
-      }
-    }
-
-    if before.is_running(who) and not @bases.is_running(who) { @record(:scored(who)) }
-
-    direction = @bases.runner(who).velocity.sign()
-    if @bases.runner(who).is_on_base() {
-      @directions[who] = 0
-    } else if direction != 0 {
-      if direction == -@directions[who] { @record(:reversed(who, @bases.runner(who).heading())) }
-      @directions[who] = direction
-    }
-  }
+  @record_running(before)
 }
 
 fn Play.move_ball(edit self) {
