@@ -1,9 +1,10 @@
 // Puts a play into words.
+import ./ball { Grip }
 import ./bases { Bases, Origin }
 import ./choice { Race }
 import ./field { base_name, to_base }
 import ./fielders { Position, Throw }
-import ./play { Event, Grip, Happening, Out, Play, Pursuit }
+import ./play { Event, Happening, Out, Play, Pursuit }
 import ./runner { Base, Spot, leg, ticks_per_second }
 
 // The runners' names, by where they began the play.

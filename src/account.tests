@@ -1,9 +1,9 @@
+import ./ball { Plan, Toss }
 import ./field
 import ./helpers {
   at, deep_fly, finish, grounder_to_short, set_up, single_to_left, two_home_before_force,
 }
 import ./hit { Hit }
-import ./play { Plan, Toss }
 import ./random_plays { Family, random_play, random_play_by_turns }
 
 fn names() -> Names { ["Abe", "Bo", "Cy", "Dot"] }

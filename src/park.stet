@@ -1,9 +1,10 @@
 // Draws the ballpark and everyone in it.
 import extra/tui { Color, Frame, Style }
+import ./ball { Grip }
 import ./controls { badge_style, keys_for }
 import ./field { Point, base_point, mound, path_point, wall_distance }
 import ./fielders { Arm, Position }
-import ./play { Grip, Play }
+import ./play { Play }
 import ./runner { leg }
 
 // The running is what matters, so beyond this many feet from home, distances are drawn shrunken.

@@ -1,12 +1,14 @@
 // One play, from the crack of the bat until the ball is dead.
 part play/everyone, play/log
 
+import ./ball { Ball, Grip, Plan, Toss }
 import ./bases { Bases, Order, Origin, Status }
-import ./choice { Race, base_to_guard, best_race, race_with, tag_time }
+import ./choice { Race, tag_time }
 import ./field { Point, base_point, path_point }
 import ./fielders { Arm, Defense, Pickup, Position, Throw, reach, transfer_time }
 import ./hit { Hit }
 import ./runner { Base, Spot, leg }
+import ./tactics
 
 // These are in ticks.
 const infield_gather_time = 6
@@ -14,27 +16,9 @@ const outfield_gather_time = 20
 const time_to_recover_from_tag = 10
 const time_to_call_time = 15
 
-// A fielder who is busy with one runner looks up at the others only this often.
-const glance_period = 40
-
-// A fielder runs at a runner who's within this many feet, until a throw would win by only
-// `rundown_margin` ticks.
-const rundown_range = 50.0
-const rundown_margin = 6
-
 // One chase of a runner, race with them to a base, or throw for them from its wind-up to its catch.
 // `was_forced` is as of the tick `from`, and `until` is the tick at which it ended, or else now.
 pub data Pursuit { who: Origin, was_forced: Bool, from: Size, until: Size }
-
-// What the fielder with the ball is doing.
-pub type Plan = look | wind_up(Throw) | carry(Base) | chase(Origin)
-
-// The fielder caught the ball at `since`, and sticks to the plan until `until`.
-pub data Grip { by: Position, since: Size, plan: Plan, until: Size, is_relay: Bool }
-
-pub data Toss { throw: Throw, from: Point, released: Size }
-
-pub type Ball = batted(Pickup) | held(Grip) | thrown(Toss)
 
 // Everything that can be done to a play.
 pub type Move = step | order(Origin, Order) | order_to_all(Order)
@@ -248,51 +232,31 @@ fn Play.decide(edit self, grip: Grip) {
     every status: Status { endings(@log, who, status) == endings(old @log, who, status) }
   }
 
-  races = [0, 1, 2, 3].filter_map(who => race_with(@bases, @defense, grip.by, who))
-  is_glancing = (grip.is_relay and grip.plan is :look) or (@tick - grip.since) % glance_period == 0
-  in_view = races.filter(race => is_glancing or @quarry == race.who)
-  if (best_race(in_view) else best_race(races)) is some(race) { return @go_after(grip, race) }
-
-  @quarry = none
-  if not @defense.point(grip.by).is_in_infield() { return @return_ball(grip) }
-
-  // A runner who lingers too near a base to be thrown out is run back to it.
-  if races.last_where(race => @bases.runner(race.who).velocity == 0) is some(race) {
-    return @chase(grip, race.who)
+  match tactics.decide(@bases, @defense, grip, @quarry, @tick) {
+    :stand => @stand(grip)
+    :chase(who) => @chase(grip, who)
+    :race(race, ticks) => @race(grip, race, ticks)
+    :carry_in(base) => @carry_in(grip, base)
+    :throw(throw, base, race) => @wind_up(grip, throw, base, race)
   }
+}
 
+fn Play.stand(edit self, grip: Grip) {
+  @quarry = none
   @defense.pull_up(grip.by)
   @adopt(grip, :look, 1)
 }
 
-fn Play.go_after(edit self, grip: Grip, race: Race) {
-  proved require race.ball_time < race.runner_time
-
-  is_new_quarry = @quarry != race.who
-  @quarry = race.who
-  if race.is_cut_off() or @has_time_to_chase(grip, race) { return @chase(grip, race.who) }
-
-  delivery = @defense.delivery(grip.by, race.base)
-  if delivery.throw is some(throw) { return @wind_up(grip, throw, race.base, race) }
+fn Play.race(edit self, grip: Grip, race: Race, ticks: Size) {
   if grip.plan != :carry(race.base) { @record(:carried(grip.by, race)) }
-  if grip.plan != :carry(race.base) or is_new_quarry { @begin_pursuit(race.who) }
+  if grip.plan != :carry(race.base) or @quarry != race.who { @begin_pursuit(race.who) }
+  @quarry = race.who
   @defense.leave_post(grip.by, base_point(race.base))
-  @adopt(grip, :carry(race.base), delivery.ticks)
+  @adopt(grip, :carry(race.base), ticks)
 }
 
-fn Play.has_time_to_chase(self, grip: Grip, race: Race) -> Bool {
-  runner = path_point(@bases.runner(race.who).spot)
-  @bases.base_owed(race.who) is none
-    and race.margin() > rundown_margin
-    and @defense.point(grip.by).distance_to(runner) <= rundown_range
-}
-
-fn Play.return_ball(edit self, grip: Grip) {
-  base = base_to_guard(@bases)
-  if @defense.delivery(grip.by, base).throw is some(throw) {
-    return @wind_up(grip, throw, base, none)
-  }
-
+fn Play.carry_in(edit self, grip: Grip, base: Base) {
+  @quarry = none
   @defense.leave_post(grip.by, base_point(base))
   @adopt(grip, :carry(base), 1)
 }
@@ -302,6 +266,7 @@ fn Play.wind_up(edit self, grip: Grip, throw: Throw, base: Base, race: Race?) {
   proved require if race is some(run) { run.base == base and run.ball_time < run.runner_time }
 
   @record(:threw(grip.by, throw, base, race))
+  @quarry = race?.who
   if race is some(run) { @begin_pursuit(run.who) }
   @defense.pull_up(grip.by)
   @adopt(grip, :wind_up(throw), throw.wind_up)

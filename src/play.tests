@@ -1,4 +1,5 @@
 import ./bases { Outs }
+import ./choice { race_with }
 import ./helpers {
   at, deep_fly, fates, finish, give_cues, grounder_to_short, set_up, single_to_left,
 }

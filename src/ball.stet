@@ -1,0 +1,15 @@
+// Who has the ball, or where it's on its way to.
+import ./bases { Origin }
+import ./field { Point }
+import ./fielders { Pickup, Position, Throw }
+import ./runner { Base }
+
+// What the fielder with the ball is doing.
+pub type Plan = look | wind_up(Throw) | carry(Base) | chase(Origin)
+
+// The fielder caught the ball at `since`, and sticks to the plan until `until`.
+pub data Grip { by: Position, since: Size, plan: Plan, until: Size, is_relay: Bool }
+
+pub data Toss { throw: Throw, from: Point, released: Size }
+
+pub type Ball = batted(Pickup) | held(Grip) | thrown(Toss)
