@@ -1,10 +1,11 @@
 // Puts a play into words.
+import ./attention { Pursuit }
 import ./ball { Grip }
 import ./bases { Bases, Origin }
 import ./choice { Race }
 import ./field { base_name, to_base }
 import ./fielders { Position, Throw }
-import ./play { Event, Happening, Out, Play, Pursuit }
+import ./play { Event, Happening, Out, Play }
 import ./runner { Base, Spot, leg, ticks_per_second }
 
 // The runners' names, by where they began the play.
@@ -24,7 +25,7 @@ pub fn story(play: Play, names: Names) -> List<Line> {
     var text = capitalized(unmade_throw(play, happening) else sentence(happening.event, names))
     if happening.event is :scored(scorer)
         and play.bases.has_scored(scorer)
-        and decoy(play.pursuits, scorer, happening.tick) is some(who) {
+        and decoy(play.pursuits(), scorer, happening.tick) is some(who) {
       text.add(" {names[who]} drew the defense away.")
     }
 

@@ -246,11 +246,16 @@ test "a forced teammate is no decoy, and there's none if the fielders went after
   expect credited([(130, 3), (150, 0)], forced_until: 140) is none
 }
 
-// The runner that the fielders are after as this tick ends, and how, going by the ball.
+// The runner that the fielders are after as this tick ends, and how, going by the ball and the log.
+// A race may be untold, so for that it has to ask the play.
 fn pursuit_in(frame: Play) -> (Origin, Plan)? {
   match frame.ball {
-    :held(Grip { plan: :chase(who), .. }) => (who, :chase(who))
-    :held(Grip { plan: :carry(base), .. }) => (try frame.quarry, :carry(base))
+    :held(Grip { plan: :chase, .. }) => {
+      latest = frame.log.last_where(each => each.event is :chased(_, _))
+      some(:chased(_, who)) = latest?.event else panic("every chase is told")
+      (who, :chase)
+    }
+    :held(Grip { plan: :carry(base), .. }) => (try frame.quarry(), :carry(base))
     :held(Grip { plan: :wind_up(throw), .. }) | :thrown(Toss { throw, .. }) => {
       latest = frame.log.last_where(each => each.event is :threw(_, _, _, _))
       if latest?.event is some(:threw(_, _, _, some(race))) {
@@ -280,7 +285,7 @@ fn pursued(frames: [Play], run: Size) -> List<(Origin, Bool)> {
 
 test "a play's pursuits cover just the ticks in which the fielders were after each runner" {
   frames = random_play(each(Family.scramble, Family.late_break), each(0..500)).film()
-  pursuits = frames[frames.size - 1].pursuits
+  pursuits = frames[frames.size - 1].pursuits()
   for frame in frames[..frames.size - 1] {
     covering = pursuits.filter(each => each.from <= frame.tick < each.until)
     (who, _) = pursuit_in(frame) else {
@@ -296,7 +301,7 @@ test "a play's pursuits cover just the ticks in which the fielders were after ea
 test "a fielder who goes on to race another runner to the same base is after them, untold" {
   play = random_play(:scramble, 2858).ending()
   expect told(play).contains("races Cy to third") and not told(play).contains("races Dot")
-  expect play.pursuits[..2].map(each => (each.who, each.was_forced)) == [(2, true), (3, false)]
+  expect play.pursuits()[..2].map(each => (each.who, each.was_forced)) == [(2, true), (3, false)]
 }
 
 test "a run that counts is credited to the last unforced teammate who was pursued, and no other is" {

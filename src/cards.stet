@@ -55,7 +55,7 @@ fn legs(player: Player) -> Str {
 }
 
 fn is_hunted(play: Play, who: Origin) -> Bool {
-  play.quarry == who
+  play.quarry() == who
     and play.bases.is_running(who)
     and not play.bases.is_safe(who)
     and not play.is_over()

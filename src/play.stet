@@ -1,6 +1,7 @@
 // One play, from the crack of the bat until the ball is dead.
 part play/everyone, play/log
 
+import ./attention { Attention, Pursuit }
 import ./ball { Ball, Grip, Plan, Toss }
 import ./bases { Bases, Order, Origin, Status }
 import ./choice { Race, tag_time }
@@ -16,10 +17,6 @@ const outfield_gather_time = 20
 const time_to_recover_from_tag = 10
 const time_to_call_time = 15
 
-// One chase of a runner, race with them to a base, or throw for them from its wind-up to its catch.
-// `was_forced` is as of the tick `from`, and `until` is the tick at which it ended, or else now.
-pub data Pursuit { who: Origin, was_forced: Bool, from: Size, until: Size }
-
 // Everything that can be done to a play.
 pub type Move = step | order(Origin, Order) | order_to_all(Order)
 
@@ -29,9 +26,7 @@ pub type Play {
   pub readonly defense: Defense,
   pub readonly ball: Ball,
   pub readonly tick: Size = 0,
-  // The runner that the fielders are after.
-  pub readonly quarry: Origin? = none,
-  pub readonly pursuits: List<Pursuit> = [],
+  attention: Attention = Attention.new(),
   pub readonly log: List<Happening> = [],
   // Which way each runner last moved since leaving a base.
   directions: [Int; 4] = [0; 4],
@@ -87,13 +82,17 @@ pub fn Play.ball_point(self) -> Point {
   }
 }
 
+// The runner whom the fielders are after, or were until a catch or a tag just now.
+pub fn Play.quarry(self) -> Origin? { @attention.quarry() }
+
+pub fn Play.pursuits(self) -> List<Pursuit> { @attention.pursuits(@tick) }
+
 // The runners move before the ball does, so a tie goes to the runner.
 pub fn Play.step(edit self) {
   claim if is_log_true(old @log, old @bases) { is_log_true(@log, @bases) }
 
   if @is_over() { return }
   @tick += 1
-  @prolong_pursuit()
   @move_runners()
   if @bases.is_won() { return }
   @defense.step(@tick)
@@ -102,16 +101,6 @@ pub fn Play.step(edit self) {
 
   is_ball_in = @ball is :held(grip) and @defense.point(grip.by).is_in_infield()
   @quiet_ticks = if is_ball_in and @bases.is_settled() { @quiet_ticks + 1 } else { 0 }
-}
-
-fn Play.begin_pursuit(edit self, who: Origin) {
-  @pursuits.push(Pursuit { who, was_forced: @bases.is_forced(who), from: @tick, until: @tick })
-}
-
-// A fielder who has just caught a throw or made a tag still has a quarry, but isn't yet after them.
-fn Play.prolong_pursuit(edit self) {
-  if @quarry is none or @ball is :held(Grip { plan: :look, .. }) { return }
-  @pursuits[@pursuits.size - 1].until = @tick
 }
 
 fn Play.move_runners(edit self) {
@@ -147,8 +136,14 @@ fn Play.pick_up(edit self, pickup: Pickup) {
 }
 
 fn Play.take_ball(edit self, by: Position, gather_time: Size, is_relay: Bool = false) {
-  @defense.pull_up(by)
-  @ball = :held(Grip { by, since: @tick, plan: :look, until: @tick + gather_time, is_relay })
+  @gather(Grip { by, since: @tick, plan: :look, until: @tick, is_relay }, gather_time)
+}
+
+// On taking the ball or making a tag, a fielder needs a moment before going after anyone.
+fn Play.gather(edit self, grip: Grip, ticks: Size) {
+  @defense.pull_up(grip.by)
+  @attention.break_off(@tick)
+  @ball = :held(Grip { ..grip, plan: :look, until: @tick + ticks })
 }
 
 fn Play.use_ball(edit self, grip: Grip) {
@@ -163,7 +158,7 @@ fn Play.use_ball(edit self, grip: Grip) {
   }
 
   has_tagged = @make_outs(grip)
-  if has_tagged { return @pause_after_tag(grip) }
+  if has_tagged { return @gather(grip, time_to_recover_from_tag) }
   if not @bases.is_cut_short() and @tick >= grip.until { @decide(grip) }
 }
 
@@ -207,11 +202,6 @@ spec fn is_exposed(play: Play, grip: Grip, who: Origin) -> Bool {
   play.bases.is_running(who) and not play.bases.is_safe(who) and (can_touch_base or can_tag)
 }
 
-fn Play.pause_after_tag(edit self, grip: Grip) {
-  @defense.pull_up(grip.by)
-  @adopt(grip, :look, time_to_recover_from_tag)
-}
-
 fn Play.out_in_reach(self, grip: Grip, who: Origin) -> Out? {
   holder = @defense.point(grip.by)
   if @bases.base_owed(who) is some(base) and holder.distance_to(base_point(base)) <= reach {
@@ -232,7 +222,7 @@ fn Play.decide(edit self, grip: Grip) {
     every status: Status { endings(@log, who, status) == endings(old @log, who, status) }
   }
 
-  match tactics.decide(@bases, @defense, grip, @quarry, @tick) {
+  match tactics.decide(@bases, @defense, grip, @quarry(), @tick) {
     :stand => @stand(grip)
     :chase(who) => @chase(grip, who)
     :race(race, ticks) => @race(grip, race, ticks)
@@ -242,23 +232,27 @@ fn Play.decide(edit self, grip: Grip) {
 }
 
 fn Play.stand(edit self, grip: Grip) {
-  @quarry = none
   @defense.pull_up(grip.by)
-  @adopt(grip, :look, 1)
+  @adopt(grip, :look, none, 1)
+}
+
+fn Play.chase(edit self, grip: Grip, who: Origin) {
+  if @is_change(grip, :chase, who) { @record(:chased(grip.by, who)) }
+  @defense.leave_post(grip.by, path_point(@bases.runner(who).spot))
+  @adopt(grip, :chase, who, 1)
 }
 
 fn Play.race(edit self, grip: Grip, race: Race, ticks: Size) {
+  // The account tells of each run to a base once. So a fielder who's already on the way there, and
+  // now races another runner, begins a new pursuit but gets no new line.
   if grip.plan != :carry(race.base) { @record(:carried(grip.by, race)) }
-  if grip.plan != :carry(race.base) or @quarry != race.who { @begin_pursuit(race.who) }
-  @quarry = race.who
   @defense.leave_post(grip.by, base_point(race.base))
-  @adopt(grip, :carry(race.base), ticks)
+  @adopt(grip, :carry(race.base), race.who, ticks)
 }
 
 fn Play.carry_in(edit self, grip: Grip, base: Base) {
-  @quarry = none
   @defense.leave_post(grip.by, base_point(base))
-  @adopt(grip, :carry(base), 1)
+  @adopt(grip, :carry(base), none, 1)
 }
 
 fn Play.wind_up(edit self, grip: Grip, throw: Throw, base: Base, race: Race?) {
@@ -266,23 +260,23 @@ fn Play.wind_up(edit self, grip: Grip, throw: Throw, base: Base, race: Race?) {
   proved require if race is some(run) { run.base == base and run.ball_time < run.runner_time }
 
   @record(:threw(grip.by, throw, base, race))
-  @quarry = race?.who
-  if race is some(run) { @begin_pursuit(run.who) }
   @defense.pull_up(grip.by)
-  @adopt(grip, :wind_up(throw), throw.wind_up)
+  @adopt(grip, :wind_up(throw), race?.who, throw.wind_up)
 }
 
-fn Play.chase(edit self, grip: Grip, who: Origin) {
-  @quarry = who
-  if grip.plan != :chase(who) {
-    @record(:chased(grip.by, who))
-    @begin_pursuit(who)
+// Every decision ends here, so this is the one place where a pursuit begins.
+fn Play.adopt(edit self, grip: Grip, plan: Plan, quarry: Origin?, ticks: Size) {
+  match quarry {
+    none => @attention.give_up(@tick)
+    some(who) => if @is_change(grip, plan, who) {
+      @attention.pursue(who, @bases.is_forced(who), @tick)
+    }
   }
 
-  @defense.leave_post(grip.by, path_point(@bases.runner(who).spot))
-  @adopt(grip, :chase(who), 1)
+  @ball = :held(Grip { ..grip, plan, until: @tick + ticks })
 }
 
-fn Play.adopt(edit self, grip: Grip, plan: Plan, ticks: Size) {
-  @ball = :held(Grip { ..grip, plan, until: @tick + ticks })
+// Whether this is anything but going on after the same runner in the same way.
+fn Play.is_change(self, grip: Grip, plan: Plan, who: Origin) -> Bool {
+  grip.plan != plan or @quarry() != who
 }

@@ -129,16 +129,15 @@ fn two_off_base(held: Size, batter_lead: Int = 40) -> Play {
   }
 
   play.tick = 200
-  play.quarry = 0
-  play.begin_pursuit(0)
+  play.attention.pursue(0, false, 200)
   play.ball =
-    :held(Grip { by: :second, since: 201 - held, plan: :chase(0), until: 201, is_relay: false })
+    :held(Grip { by: :second, since: 201 - held, plan: :chase, until: 201, is_relay: false })
   play
 }
 
 fn next_quarry(take play: Play) -> Origin? {
   play.step()
-  play.quarry
+  play.quarry()
 }
 
 test "a fielder who's after one runner looks at the others every two seconds, and only then" {
@@ -155,6 +154,7 @@ test "a fielder looks up at once when their runner can't be beaten" {
 test "the relay looks at everyone on taking the ball, and no other receiver does" {
   is_relay = each(true, false)
   var play = two_off_base(5)
+  play.attention.break_off(200)
   play.ball = :held(Grip { by: :second, since: 196, plan: :look, until: 201, is_relay })
   expect next_quarry(play) == if is_relay { 3 } else { 0 }
 }
@@ -323,7 +323,10 @@ test "with no play on anyone, an infielder runs at the lead runner who is standi
 }
 
 test "nobody is the quarry once everyone is safe" {
-  expect next_quarry(Play { ..straying([]), quarry: 3 }) is none
+  var play = straying([])
+  play.attention.pursue(3, false, 80)
+  play.attention.break_off(90)
+  expect play.quarry() == 3 and next_quarry(play) is none
 }
 
 test "a fielder who is a few steps from a force runs to the base, and not at the runner" {
