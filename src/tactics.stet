@@ -1,5 +1,5 @@
 // What the fielder with the ball decides to do with it. choice.stet picks the runner to go after,
-// and the play acts on the decision.
+// and play/fielding.stet acts on the decision.
 import ./ball { Grip }
 import ./bases { Bases, Origin }
 import ./choice { Race, base_to_guard, best_race, race_with }
