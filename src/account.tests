@@ -298,6 +298,14 @@ test "a play's pursuits cover just the ticks in which the fielders were after ea
   }
 }
 
+test "a race that's told begins a pursuit of its runner" {
+  play = random_play(each(Family.scramble, Family.late_break), each(0..500)).ending()
+  for happening in play.log {
+    :carried(_, race) = happening.event else continue
+    expect play.pursuits().any(each => each.who == race.who and each.from == happening.tick)
+  }
+}
+
 test "a fielder who goes on to race another runner to the same base is after them, untold" {
   play = random_play(:scramble, 2858).ending()
   expect told(play).contains("races Cy to third") and not told(play).contains("races Dot")
