@@ -20,6 +20,9 @@ const ticks_to_linger = 18
 // Where the player left the game to practice.
 data Bookmark { play: Play, phase: Phase, pace: Pace }
 
+// A spell in practice, with the way back to the game.
+data Detour { practice: Practice, bookmark: Bookmark }
+
 pub type App {
   pub readonly seed: Int,
   // The game as it stood before its play, which is scored once the account has been read.
@@ -30,18 +33,16 @@ pub type App {
   pub readonly phase: Phase = :ready,
   pub readonly pace: Pace = :normal,
   pub readonly is_reading_guide: Bool = true,
-  pub readonly practice: Practice? = none,
-  bookmark: Bookmark? = none,
+  detour: Detour? = none,
 }
-  claim (@practice is none) == (@bookmark is none)
-  claim if @phase is :final { @practice is none }
+  claim if @phase is :final { @detour is none }
   // However often it went back, a try is just what its set-up and the moves that stand would make.
-  claim if @practice is some(practice) {
+  claim if @detour is some(Detour { practice, .. }) {
     identical(played(practice.setup, practice.moves), some(@play))
   }
   // Nothing that's done in practice, or on the way in or out, changes the game or the place in it.
   claim every method {
-    if old @practice is not none or @practice is not none {
+    if old @detour is not none or @detour is not none {
       @seed == old @seed
         and identical(@game, old @game)
         and identical(@finished, old @finished)
@@ -50,7 +51,7 @@ pub type App {
   }
 
 spec fn App.place_in_game(self) -> Bookmark {
-  @bookmark else Bookmark { play: @play, phase: @phase, pace: @pace }
+  @detour?.bookmark else Bookmark { play: @play, phase: @phase, pace: @pace }
 }
 
 pub fn App.new(seed: Int) -> App {
@@ -59,8 +60,12 @@ pub fn App.new(seed: Int) -> App {
   App { seed, game, play }
 }
 
+pub fn App.is_practicing(self) -> Bool { @detour is not none }
+
+pub fn App.practice(self) -> read Practice? { @detour?.practice }
+
 // The batter of the play on the screen, and then whoever began it on first, second and third.
-pub fn App.players(self) -> [Player?; 4] { @practice?.setup.players() else @game.players() }
+pub fn App.players(self) -> [Player?; 4] { @practice()?.setup.players() else @game.players() }
 
 pub fn App.names(self) -> Names { names_of(@players()) }
 
@@ -80,7 +85,7 @@ pub fn App.toggle_guide(edit self) {
 
 fn App.make(edit self, move: Move) {
   @play = @play.after(move)
-  if edit @practice is some(practice) { practice.record(move) }
+  if edit @detour is some(Detour { practice, .. }) { practice.record(move) }
 }
 
 pub fn App.tick(edit self) {
@@ -94,7 +99,7 @@ pub fn App.tick(edit self) {
 
 fn App.finish_play(edit self) {
   @phase = :dead(0)
-  if @practice is none {
+  if not @is_practicing() {
     @finished.push(Finished { setup: @game.setup(@play.hit), ending: @play.bases })
   }
 }
@@ -106,7 +111,7 @@ pub fn App.proceed(edit self) {
     :ready | :paused => @phase = :live
     :live => @phase = :paused
     :dead(_) => @phase = :account
-    :account => if edit @practice is some(practice) {
+    :account => if edit @detour is some(Detour { practice, .. }) {
       @play = practice.begin_try()
       @phase = :ready
     } else {
@@ -119,46 +124,46 @@ pub fn App.proceed(edit self) {
 }
 
 pub fn App.can_toggle_practice(self) -> Bool {
-  not @is_reading_guide and (@practice is not none or @phase is :ready | :account | :final)
+  not @is_reading_guide and (@is_practicing() or @phase is :ready | :account | :final)
 }
 
 // What P does.
 pub fn App.toggle_practice(edit self) {
   if not @can_toggle_practice() { return }
-  if @bookmark is some(Bookmark { play, phase, pace }) {
-    self = App { ..self, play, phase, pace, practice: none, bookmark: none }
+  if @detour?.bookmark is some(Bookmark { play, phase, pace }) {
+    self = App { ..self, play, phase, pace, detour: none }
   } else {
     bookmark = Bookmark { play: @play, phase: @phase, pace: @pace }
     var practice = Practice.new(@seed, @game, @finished)
     play = practice.begin_try()
-    self = App { ..self, play, phase: :ready, practice, bookmark }
+    self = App { ..self, play, phase: :ready, detour: Detour { practice, bookmark } }
   }
 }
 
 // The play and its names, if practice was opened from the game's account of it.
 pub fn App.account_left_open(self) -> (Play, Names)? {
-  bookmark = try @bookmark
+  bookmark = try @detour?.bookmark
   if bookmark.phase is :account { (bookmark.play, names_of(@game.players())) } else { none }
 }
 
 pub fn App.is_setting_up(self) -> Bool {
-  not @is_reading_guide and @practice is not none and @phase is :ready
+  not @is_reading_guide and @is_practicing() and @phase is :ready
 }
 
 pub fn App.change_setup(edit self, change: Change) {
-  if @is_setting_up() and edit @practice is some(practice) {
+  if @is_setting_up() and edit @detour is some(Detour { practice, .. }) {
     practice.change(change)
     @play = practice.begin_try()
   }
 }
 
 pub fn App.can_go_back(self) -> Bool {
-  not @is_reading_guide and @practice is not none and @phase is not :ready
+  not @is_reading_guide and @is_practicing() and @phase is not :ready
 }
 
 // What U does.
 pub fn App.go_back(edit self) {
-  if @can_go_back() and edit @practice is some(practice) {
+  if @can_go_back() and edit @detour is some(Detour { practice, .. }) {
     @play = practice.go_back(@play.tick)
     @phase = :paused
   }
@@ -180,7 +185,7 @@ pub fn App.give_order_to_all(edit self, order: Order) {
 
 // Runs go up on the board when the play is over, since until then a force could cancel them.
 pub fn App.runs(self) -> Size {
-  require @practice is none
+  require not @is_practicing()
 
   if @phase is :dead(_) | :account { @game.runs + @play.bases.runs() } else { @game.runs }
 }

@@ -39,7 +39,7 @@ fn show_game(edit app: App) {
   match app.phase {
     _ if app.is_reading_guide => guide.show()
     :ready | :live | :paused | :dead(_) => field_screen(app)
-    :account if app.practice is some(practice) =>
+    :account if app.practice() is some(practice) =>
       ui.component("try", () => account_screen(app.play, app.names(), practice.ending_in_game()))
     :account => account_screen(app.play, app.names())
     :final => final_screen(app)
@@ -91,7 +91,7 @@ fn scoreboard(app: App) {
   outs = app.play.bases.outs
   ui.row(style: Style { reverse: true }, () => {
     ui.label(" Everybody Keep Running", style: bold, width: :fill)
-    if app.practice is some(practice) {
+    if app.practice() is some(practice) {
       ui.label("Practice", style: bold)
       if app.phase is not :ready {
         ui.label("   Clock {account.seconds(app.play.tick)}")
@@ -115,7 +115,7 @@ fn field_screen(app: App) {
 
   ui.column(height: :fixed(2), padding: (1, 0), () => {
     names = app.names()
-    if app.phase is :ready and app.practice is some(practice) { return setup_lines(practice) }
+    if app.phase is :ready and app.practice() is some(practice) { return setup_lines(practice) }
     if app.phase is :ready {
       return ui.label("{names[0]} steps up to the plate.", style: bold)
     }
@@ -190,8 +190,8 @@ fn footer(app: App) {
     :ready => "swing"
     :live => "pause"
     // Practice has more keys to fit on the line.
-    :paused if app.practice is not none => "resume"
-    :account if app.practice is not none => "go on (↑↓ scroll)"
+    :paused if app.is_practicing() => "resume"
+    :account if app.is_practicing() => "go on (↑↓ scroll)"
     :paused => "resume (orders still work)"
     :dead(_) => "read the account"
     :account => "go on (arrows scroll)"
@@ -201,7 +201,7 @@ fn footer(app: App) {
   var keys: List<(Str, Text)> = [("Space", action)]
   if app.can_go_back() { keys.push(("U", "rewind")) }
   if app.can_toggle_practice() {
-    keys.push(("P", if app.practice is none { "practice" } else { "game" }))
+    keys.push(("P", if app.is_practicing() { "game" } else { "practice" }))
   }
 
   keys += [("- +", "{app.pace.name} speed"), ("?", "guide"), ("Esc", "quit")]

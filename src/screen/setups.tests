@@ -146,9 +146,11 @@ test "set-up keys work only at the set-up" {
   for _ in 0..3 { _ = rig.read_account() }
   for keys in ["", "p[ ", " ", "account", "p"] {
     _ = if keys == "account" { rig.finish_play() } else { rig.press(keys) }
-    (screen, play, setup) = (rig.press(""), rig.app.play, rig.app.practice?.setup)
+    (screen, play, setup) = (rig.press(""), rig.app.play, rig.app.practice()?.setup)
     for key in setup_keys {
-      expect rig.press(key) == screen and rig.app.play == play and rig.app.practice?.setup == setup
+      expect rig.press(key) == screen
+        and rig.app.play == play
+        and rig.app.practice()?.setup == setup
     }
   }
 }
