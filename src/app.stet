@@ -38,7 +38,7 @@ pub type App {
   claim if @phase is :final { @detour is none }
   // However often it went back, a try is just what its set-up and the moves that stand would make.
   claim if @detour is some(Detour { practice, .. }) {
-    identical(played(practice.setup, practice.moves), some(@play))
+    identical(played(practice.setup, practice.runs_to_win(), practice.moves), some(@play))
   }
   // Nothing that's done in practice, or on the way in or out, changes the game or the place in it.
   claim every method {

@@ -9,6 +9,12 @@ import ./runner { Speed }
 pub const visitors_runs = 7
 pub const last_inning = 9
 
+// A seed has many streams of random numbers. The game's arms and hits come from the first and its
+// innings' openings from the second, which leaves the rest for practice.
+const hit_stream = 0
+const opening_stream = 1
+pub const first_free_stream = 2
+
 pub type Inning = Int where 7 <= it <= last_inning
 pub type Result = won | tied | lost
 
@@ -25,22 +31,15 @@ pub table Player | title: Str | speed: Speed {
   walsh          | "Walsh"    | 138
 }
 
-// All that decides how a play goes, apart from the orders.
-pub data Setup {
-  batter: Player,
-  on_base: [Player?; 3],
-  outs: Outs,
-  arms: [Arm; 9],
-  hit: Hit,
-  runs_to_win: RunsToWin?,
-}
+// All that decides how a play goes, apart from the score and the orders.
+pub data Setup { batter: Player, on_base: [Player?; 3], outs: Outs, arms: [Arm; 9], hit: Hit }
 
 pub fn Setup.players(self) -> [Player?; 4] { [@batter, @on_base[0], @on_base[1], @on_base[2]] }
 
 // The play as the ball leaves the bat.
-pub fn Setup.start(self) -> Play {
+pub fn Setup.start(self, runs_to_win: RunsToWin?) -> Play {
   [first, second, third] = @on_base
-  bases = Bases.new(@outs, @batter.speed, [first?.speed, second?.speed, third?.speed], @runs_to_win)
+  bases = Bases.new(@outs, @batter.speed, [first?.speed, second?.speed, third?.speed], runs_to_win)
   Play.new(@hit, bases, @arms)
 }
 
@@ -61,9 +60,9 @@ pub fn Game.new(seed: Int) -> Game {
   claim result.inning == 7 and result.outs == 0 and result.runs == 0 and result.result is none
   claim has_previous_batters_on(result.on_base, result.batter)
 
-  var rng = random.new(seed)
+  var rng = random.stream(seed, hit_stream)
   arms = fielders.random_arms(edit rng)
-  var game = Game { hit_rng: rng, opening_rng: random.stream(seed, 1), arms }
+  var game = Game { hit_rng: rng, opening_rng: random.stream(seed, opening_stream), arms }
   game.start_inning()
   game
 }
@@ -95,14 +94,7 @@ pub fn Game.players(self) -> [Player?; 4] { [@batter, @on_base[0], @on_base[1], 
 
 // The coming play's situation, with this hit.
 pub fn Game.setup(self, hit: Hit) -> Setup {
-  Setup {
-    batter: @batter,
-    on_base: @on_base,
-    outs: @outs,
-    arms: @arms,
-    hit,
-    runs_to_win: visitors_runs + 1 - @runs,
-  }
+  Setup { batter: @batter, on_base: @on_base, outs: @outs, arms: @arms, hit }
 }
 
 pub fn Game.next_play(edit self) -> Play {
@@ -122,7 +114,7 @@ pub fn Game.next_play(edit self) -> Play {
   claim identical(self, Game { ..old self, hit_rng: @hit_rng })
 
   hit = Hit.random(edit @hit_rng)
-  @setup(hit).start()
+  @setup(hit).start(visitors_runs + 1 - @runs)
 }
 
 // Takes in the result of the play that `next_play` last returned.

@@ -1,7 +1,7 @@
 // A set-up that can be tried again and again, away from the game.
 import random { Rng }
-import ./bases { Bases }
-import ./game { Game, Player, Setup }
+import ./bases { Bases, RunsToWin }
+import ./game { Game, Player, Setup, first_free_stream }
 import ./hit { Direction, Hit, Kind }
 import ./play { Move, Play }
 import ./runner { ticks_per_second }
@@ -18,7 +18,7 @@ pub type Change = load(Int) | toggle_base(Bag) | next_outs | next_kind | turn(In
 pub type Practice {
   hit_rng: Rng,
   pub readonly finished: List<Finished>,
-  // Which of those plays the set-up began as.
+  // Which of those plays the set-up began as, or none if there are none yet.
   pub readonly loaded: Size?,
   pub readonly setup: Setup,
   // What has been done in this try, and not taken back.
@@ -27,11 +27,12 @@ pub type Practice {
 
 // Opens on the last finished play, or else on the situation of the coming one.
 pub fn Practice.new(seed: Int, game: Game, take finished: List<Finished>) -> Practice {
-  // The game's own generators are never drawn from, so its hits are neither used up nor shown.
-  var hit_rng = random.stream(seed, 2 + finished.size)
-  setup = finished.last()?.setup
-    else Setup { ..game.setup(Hit.random(edit hit_rng)), runs_to_win: none }
-  Practice { hit_rng, loaded: Size.of(finished.size - 1), finished, setup }
+  // The game's own streams are never drawn from, so its hits are neither used up nor shown. Each
+  // point in the game has another stream, so that a later visit doesn't deal the same hits again.
+  var hit_rng = random.stream(seed, first_free_stream + finished.size)
+  loaded: Size? = if finished.is_empty() { none } else { finished.size - 1 }
+  setup = finished.last()?.setup else game.setup(Hit.random(edit hit_rng))
+  Practice { hit_rng, finished, loaded, setup }
 }
 
 pub fn Practice.change(edit self, change: Change) {
@@ -51,11 +52,6 @@ pub fn Practice.change(edit self, change: Change) {
     :turn(steps) => if Direction.of(direction + steps) is some(turned) { @deal(kind, turned) }
     :another_hit => @deal(kind, direction)
   }
-
-  // Only the loaded play's own set-up has a score, which comes back if the changes are undone.
-  own = @finished[@loaded else return].setup
-  is_own = own == Setup { ..@setup, runs_to_win: own.runs_to_win }
-  @setup.runs_to_win = if is_own { own.runs_to_win } else { none }
 }
 
 fn Practice.deal(edit self, kind: Kind, direction: Direction) {
@@ -75,20 +71,23 @@ pub fn Practice.ending_in_game(self) -> Bases? {
   if play.setup == @setup { play.ending } else { none }
 }
 
-// The play that a set-up and these moves make, with no going back.
-pub spec fn played(setup: Setup, moves: [Move]) -> Play? {
-  last = moves.last() else return known_start(setup)
-  known_after(try played(setup, moves[..moves.size - 1]), last)
+// Only the loaded play's own set-up has a score, which comes back if any changes are undone.
+pub fn Practice.runs_to_win(self) -> RunsToWin? { @ending_in_game()?.runs_to_win }
+
+// The play that a set-up, its score and these moves make, with no going back.
+pub spec fn played(setup: Setup, runs_to_win: RunsToWin?, moves: [Move]) -> Play? {
+  last = moves.last() else return known_start(setup, runs_to_win)
+  known_after(try played(setup, runs_to_win, moves[..moves.size - 1]), last)
 }
 
 // A proof reads a call of these that would panic as none.
-fn known_start(setup: Setup) -> Play? { setup.start() }
+fn known_start(setup: Setup, runs_to_win: RunsToWin?) -> Play? { setup.start(runs_to_win) }
 
 fn known_after(play: Play, move: Move) -> Play? { play.after(move) }
 
 pub fn Practice.begin_try(edit self) -> Play {
   @moves.clear()
-  @setup.start()
+  @setup.start(@runs_to_win())
 }
 
 pub fn Practice.record(edit self, move: Move) { @moves.push(move) }
@@ -97,11 +96,12 @@ pub fn Practice.record(edit self, move: Move) { @moves.push(move) }
 // stops as soon as its clock gets there, and so leaves out the orders that were given at that
 // moment.
 pub fn Practice.go_back(edit self, now: Size) -> Play {
-  claim identical(played(@setup, @moves), some(result))
+  claim identical(played(@setup, @runs_to_win(), @moves), some(result))
 
-  var play = @setup.start(), kept = 0
+  var play = @setup.start(@runs_to_win()), kept = 0
   while play.tick < now - ticks_per_second {
-    invariant 0 <= kept <= @moves.size and identical(played(@setup, @moves[..kept]), some(play))
+    invariant 0 <= kept <= @moves.size
+      and identical(played(@setup, @runs_to_win(), @moves[..kept]), some(play))
 
     play = play.after(@moves[kept])
     kept += 1
