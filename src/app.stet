@@ -65,7 +65,9 @@ pub fn App.is_practicing(self) -> Bool { @detour is not none }
 pub fn App.practice(self) -> read Practice? { @detour?.practice }
 
 // The batter of the play on the screen, and then whoever began it on first, second and third.
-pub fn App.players(self) -> [Player?; 4] { @practice()?.setup.players() else @game.players() }
+pub fn App.players(self) -> [Player?; 4] {
+  (@practice()?.setup.offense else @game.offense).players()
+}
 
 pub fn App.names(self) -> Names { names_of(@players()) }
 
@@ -143,7 +145,7 @@ pub fn App.toggle_practice(edit self) {
 // The play and its names, if practice was opened from the game's account of it.
 pub fn App.account_left_open(self) -> (Play, Names)? {
   bookmark = try @detour?.bookmark
-  if bookmark.phase is :account { (bookmark.play, names_of(@game.players())) } else { none }
+  if bookmark.phase is :account { (bookmark.play, names_of(@game.offense.players())) } else { none }
 }
 
 pub fn App.is_setting_up(self) -> Bool {

@@ -31,15 +31,24 @@ pub table Player | title: Str | speed: Speed {
   walsh          | "Walsh"    | 138
 }
 
-// All that decides how a play goes, apart from the score and the orders.
-pub data Setup { batter: Player, on_base: [Player?; 3], outs: Outs, arms: [Arm; 9], hit: Hit }
+// Who is at bat, and who is on first, second and third.
+pub data Offense { batter: Player, on_base: [Player?; 3] }
 
-pub fn Setup.players(self) -> [Player?; 4] { [@batter, @on_base[0], @on_base[1], @on_base[2]] }
+// By the base where they begin the play, so the batter comes first.
+pub fn Offense.players(self) -> [Player?; 4] { [@batter, @on_base[0], @on_base[1], @on_base[2]] }
+
+// All that decides how a play goes, apart from the score and the orders.
+pub data Setup { offense: Offense, outs: Outs, arms: [Arm; 9], hit: Hit }
 
 // The play as the ball leaves the bat.
 pub fn Setup.start(self, runs_to_win: RunsToWin?) -> Play {
-  [first, second, third] = @on_base
-  bases = Bases.new(@outs, @batter.speed, [first?.speed, second?.speed, third?.speed], runs_to_win)
+  [first, second, third] = @offense.on_base
+  bases = Bases.new(
+    @outs,
+    @offense.batter.speed,
+    [first?.speed, second?.speed, third?.speed],
+    runs_to_win,
+  )
   Play.new(@hit, bases, @arms)
 }
 
@@ -52,13 +61,12 @@ pub type Game {
   pub readonly outs: Outs = 0,
   pub readonly runs: Size = 0,
   pub readonly result: Result? = none,
-  batter: Player = :tanaka,
-  on_base: [Player?; 3] = [none; 3],
+  pub readonly offense: Offense = Offense { batter: :tanaka, on_base: [none; 3] },
 }
 
 pub fn Game.new(seed: Int) -> Game {
   claim result.inning == 7 and result.outs == 0 and result.runs == 0 and result.result is none
-  claim has_previous_batters_on(result.on_base, result.batter)
+  claim has_previous_batters_on(result.offense)
 
   var rng = random.stream(seed, hit_stream)
   arms = fielders.random_arms(edit rng)
@@ -71,9 +79,9 @@ pub fn Player.after(self, places: Int) -> Player { Player.all[(Int(self) + place
 
 // So that there's always somebody to draw a throw for, the two previous batters start on base.
 fn Game.start_inning(edit self) {
-  (lead, trailing) = (@batter.after(-2), @batter.after(-1))
+  (lead, trailing) = (@offense.batter.after(-2), @offense.batter.after(-1))
   @outs = 0
-  @on_base = match @opening_rng.below(3) {
+  @offense.on_base = match @opening_rng.below(3) {
     0 => [trailing, lead, none]
     1 => [trailing, none, lead]
     else => [none, trailing, lead]
@@ -81,7 +89,8 @@ fn Game.start_inning(edit self) {
 }
 
 // Two are on base, and the one who batted earlier is ahead.
-spec fn has_previous_batters_on(on_base: [Player?; 3], batter: Player) -> Bool {
+spec fn has_previous_batters_on(offense: Offense) -> Bool {
+  Offense { batter, on_base } = offense
   (lead, trailing) = (Player.all[(Int(batter) + 7) % 9], Player.all[(Int(batter) + 8) % 9])
   [first, second, third] = on_base
   (first == trailing and second == lead and third is none)
@@ -89,12 +98,9 @@ spec fn has_previous_batters_on(on_base: [Player?; 3], batter: Player) -> Bool {
     or (first is none and second == trailing and third == lead)
 }
 
-// The batter, and then whoever is on first, second and third.
-pub fn Game.players(self) -> [Player?; 4] { [@batter, @on_base[0], @on_base[1], @on_base[2]] }
-
 // The coming play's situation, with this hit.
 pub fn Game.setup(self, hit: Hit) -> Setup {
-  Setup { batter: @batter, on_base: @on_base, outs: @outs, arms: @arms, hit }
+  Setup { offense: @offense, outs: @outs, arms: @arms, hit }
 }
 
 pub fn Game.next_play(edit self) -> Play {
@@ -103,7 +109,7 @@ pub fn Game.next_play(edit self) -> Play {
   // The play has this game's outs and score, each player's own legs and each fielder's own arm.
   claim result.bases.outs == @outs and result.bases.runs_to_win == 8 - @runs
   claim every who in 0..4 {
-    match @players()[who] {
+    match @offense.players()[who] {
       some(player) =>
         result.bases.is_running(who) and result.bases.runner(who).top_speed == player.speed
       none => result.bases.entries[who].status is :absent
@@ -142,39 +148,39 @@ pub fn Game.score(edit self, play: Play) {
   claim identical(@hit_rng, old @hit_rng)
 
   // Nobody's turn at bat is skipped, even between innings.
-  claim Int(@batter) == (Int(old @batter) + 1) % 9
+  claim Int(@offense.batter) == (Int(old @offense.batter) + 1) % 9
 
   // A new inning starts with the two previous batters on base. Until then, the outs carry over,
   // and each base has the player who ended the play on it, and nobody else.
   spec is_new_inning =
     play.bases.outs == 3 and old @inning < 9 and old @runs + play.bases.runs() <= visitors_runs
   claim if is_new_inning {
-    @inning == old @inning + 1 and @outs == 0 and has_previous_batters_on(@on_base, @batter)
+    @inning == old @inning + 1 and @outs == 0 and has_previous_batters_on(@offense)
   } else {
     @inning == old @inning and @outs == play.bases.outs
   }
 
   claim every who in 0..4 {
     if not is_new_inning and play.bases.fate(who) is some(:safe(base)) {
-      @on_base[base - 1] == (old self).players()[who]
+      @offense.on_base[base - 1] == (old @offense).players()[who]
     }
   }
 
   claim every base in 1..4 {
-    if not is_new_inning and @on_base[base - 1] is not none {
+    if not is_new_inning and @offense.on_base[base - 1] is not none {
       any who in 0..4 { play.bases.fate(who) == :safe(base) }
     }
   }
 
-  players = @players()
-  @on_base = [none; 3]
+  players = @offense.players()
+  @offense.on_base = [none; 3]
   for who, player in players {
-    if play.bases.fate(who) is some(:safe(base)) { @on_base[base - 1] = player }
+    if play.bases.fate(who) is some(:safe(base)) { @offense.on_base[base - 1] = player }
   }
 
   @runs += play.bases.runs()
   @outs = play.bases.outs
-  @batter = @batter.after(1)
+  @offense.batter = @offense.batter.after(1)
 
   if @runs > visitors_runs {
     @result = :won

@@ -13,7 +13,7 @@ fn reckless(take play: Play) -> Play {
 fn played(seed: Int, coach: fn(Play) -> Play) -> Game {
   var game = Game.new(seed)
   while game.result is none {
-    players = game.players().filter_map(player => player)
+    players = game.offense.players().filter_map(player => player)
     expect Set.of(players).size == players.size
 
     game.score(coach(game.next_play()))
@@ -46,23 +46,24 @@ test "a game ends at the go-ahead run, or after the last out of the ninth" {
 test "runners keep their bases for the next play, and a new inning starts with two on" {
   var game = Game.new(each(0..30))
   while game.result is none {
-    (players, inning) = (game.players(), game.inning)
+    (players, inning) = (game.offense.players(), game.inning)
     play = idle(game.next_play())
     game.score(play)
     if game.inning > inning {
-      expect game.outs == 0 and game.players().count(player => player is not none) == 3
+      expect game.outs == 0 and game.offense.players().count(player => player is not none) == 3
       continue
     }
 
     for who, player in players {
-      if play.bases.fate(who) is some(:safe(base)) { expect game.players()[base] == player }
+      if play.bases.fate(who) is some(:safe(base)) { expect game.offense.players()[base] == player }
     }
   }
 }
 
 // Two are out, with Kim on third and Walsh at bat.
 fn last_chance(inning: Inning, runs: Size) -> Game {
-  Game { ..Game.new(0), inning, runs, outs: 2, batter: :walsh, on_base: [none, none, :kim] }
+  offense = Offense { batter: :walsh, on_base: [none, none, :kim] }
+  Game { ..Game.new(0), inning, runs, outs: 2, offense }
 }
 
 test "a run that a force cancels isn't added to the score, and can't save the game" {
@@ -88,7 +89,7 @@ test "after a third out, the next batter in the order leads off, behind the two 
   var game = last_chance(8, 7)
   game.score(finish(set_up(grounder_to_short, 2, [3]), []))
   expect game.result is none and game.inning == 9 and game.outs == 0
-  expect game.players().filter_map(player => player) == [:ruiz, :walsh, :kim]
+  expect game.offense.players().filter_map(player => player) == [:ruiz, :walsh, :kim]
 }
 
 // Sends the batter for second on every ball, which makes for short innings.
@@ -101,7 +102,7 @@ fn dealt(seed: Int, coach: fn(Play) -> Play) -> Deal {
   var game = Game.new(seed), deal = Deal {}
   while game.result is none {
     if deal.openings.size == game.inning - 7 {
-      deal.openings.push(game.players().map(player => player is not none))
+      deal.openings.push(game.offense.players().map(player => player is not none))
     }
 
     play = game.next_play()

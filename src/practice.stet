@@ -1,7 +1,7 @@
 // A set-up that can be tried again and again, away from the game.
 import random { Rng }
 import ./bases { Bases, RunsToWin }
-import ./game { Game, Player, Setup, first_free_stream }
+import ./game { Game, Offense, Player, Setup, first_free_stream }
 import ./hit { Direction, Hit, Kind }
 import ./play { Move, Play }
 import ./runner { ticks_per_second }
@@ -42,10 +42,9 @@ pub fn Practice.change(edit self, change: Change) {
       @setup = play.setup
       @loaded = index + steps
     }
-    :toggle_base(base) => @setup.on_base[base - 1] = if @setup.on_base[base - 1] is none {
-      newcomer(@setup)
-    } else {
-      none
+    :toggle_base(base) => {
+      is_empty = @setup.offense.on_base[base - 1] is none
+      @setup.offense.on_base[base - 1] = if is_empty { newcomer(@setup.offense) } else { none }
     }
     :next_outs => @setup.outs = (@setup.outs + 1) % 3
     :next_kind => @deal(Kind.all[(Int(kind) + 1) % Kind.all.size], direction)
@@ -59,9 +58,9 @@ fn Practice.deal(edit self, kind: Kind, direction: Direction) {
 }
 
 // The latest player before the batter in the order who isn't on base.
-fn newcomer(setup: Setup) -> Player {
-  var player = setup.batter.after(-1)
-  while setup.on_base.has(player) { player = player.after(-1) }
+fn newcomer(offense: Offense) -> Player {
+  var player = offense.batter.after(-1)
+  while offense.on_base.has(player) { player = player.after(-1) }
   player
 }
 

@@ -129,7 +129,7 @@ fn field_screen(app: App) {
 fn setup_lines(practice: Practice) {
   setup = practice.setup
   ui.label(
-    "{setup.batter.title} is up with {account.outs_phrase(setup.outs)}: {setup.hit.description()}.",
+    "{setup.offense.batter.title} is up with {account.outs_phrase(setup.outs)}: {setup.hit.description()}.",
     style: bold,
   )
 

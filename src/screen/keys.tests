@@ -29,7 +29,7 @@ test "every letter gives just the order that the README lists for it, and to jus
   // Runners are on third and one other base, and either stand there or are on their way.
   other_base = each(1, 2)
   seed = List.filled_by(20, seed => seed).first_where(seed => {
-    players = App.new(seed).game.players()
+    players = App.new(seed).game.offense.players()
     players[3] is not none and players[other_base] is not none
   }) else panic("no such game")
 

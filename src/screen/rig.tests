@@ -134,7 +134,7 @@ pub fn board(runs: Int, inning: Int, outs: Int) -> Text {
 pub fn swung() -> Rig {
   seed = List
       .filled_by(20, seed => seed)
-      .first_where(seed => App.new(seed).game.players()[3] is none)
+      .first_where(seed => App.new(seed).game.offense.players()[3] is none)
     else panic("no such game")
   var rig = Rig.new(seed)
   _ = rig.press(" ")
