@@ -24,7 +24,7 @@ pub fn story(play: Play, names: Names) -> List<Line> {
   for happening in play.log {
     var text = capitalized(unmade_throw(play, happening) else sentence(happening.event, names))
     if happening.event is :scored(scorer)
-        and play.bases.has_scored(scorer)
+        and play.bases.ruling_on_run(scorer) is :counts | :waiting
         and decoy(play.pursuits(), scorer, happening.tick) is some(who) {
       text.add(" {names[who]} drew the defense away.")
     }
@@ -64,10 +64,12 @@ pub fn summary(play: Play, names: Names) -> Text {
       :safe(_) if play.bases.is_cut_short() => "{names[who]} is left on base."
       :safe(base) => "{names[who]} is safe at {base_name(base)}."
       :out => "{names[who]} is out."
-      :home if play.bases.ended_by_force =>
-        "{names[who]} is home, but a force for the third out cancels the run."
-      :home if not play.bases.has_scored(who) => "{names[who]} is home, but after the winning run."
-      :home => "{names[who]} is home."
+      :home => match play.bases.ruling_on_run(who) {
+        :counts => "{names[who]} is home."
+        :waiting => panic("no run is waiting once the play is over")
+        :canceled => "{names[who]} is home, but a force for the third out cancels the run."
+        :too_late => "{names[who]} is home, but after the winning run."
+      }
     })
   }
 

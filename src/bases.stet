@@ -1,5 +1,7 @@
 // The rules of the base paths for one play: who is forced, who is safe, who is out and who scores.
 // This module knows nothing about fielders, and is only told what they do with the ball.
+part bases/runs
+
 import ./runner { Base, Runner, Speed, Spot, acceleration, leg }
 
 // A runner is known by the base where they began the play, so the batter is 0.
@@ -389,41 +391,13 @@ pub fn Bases.put_out(edit self, who: Origin) -> Bool {
 
   claim every other in 0..4 { other == who or @entries[other] == (old @entries)[other] }
   claim if result and @outs == 3 and was_forced { @runs() == 0 }
-  claim if result and not was_forced {
-    @runs() == min((old @entries).count(each => each.status is :home), @runs_to_win else 4)
-  }
+  claim if result and not was_forced { @runs() == runs_unless_canceled(old self) }
 
   if @is_cut_short() or not @is_running(who) or @is_safe(who) { return false }
   @ended_by_force = @outs == 2 and @is_forced(who)
   @entries[who].status = :out
   @outs += 1
   true
-}
-
-// The winning run has to wait for as long as a force could cancel it.
-pub fn Bases.is_won(self) -> Bool {
-  spec has_the_runs = @runs_to_win is some(needed)
-    and not @ended_by_force
-    and @entries.count(entry => entry.status is :home) >= needed
-  spec still_running = @entries.count(entry => entry.status is :running)
-  spec is_anyone_forced = any who in 0..4 { must_advance(@entries, who) }
-  claim if result {
-    has_the_runs and not @can_end_by_force() and not (@outs == 2 and is_anyone_forced)
-  }
-
-  claim if has_the_runs and (not is_anyone_forced or @outs == 3 or @outs + still_running < 3) {
-    result
-  }
-
-  @runs_to_win == @runs() and not @can_end_by_force()
-}
-
-// Whether a force could still make the third out. An out behind a runner lifts their force, so the
-// outs before theirs would have to be on teammates ahead.
-fn Bases.can_end_by_force(self) -> Bool {
-  @outs < 3 and [0, 1, 2, 3].any(who => {
-    @is_forced(who) and @outs + @entries[who..].count(entry => entry.status is :running) >= 3
-  })
 }
 
 // Whether the play has stopped with the runners wherever they happened to be.
@@ -438,26 +412,6 @@ fn Bases.is_at_rest(self, who: Origin) -> Bool {
   runner = @runner(who)
   not @is_running(who)
     or (@is_safe(who) and runner.last_base() < 4 and runner.goal == runner.last_base())
-}
-
-// A runner who follows the winning run home, while that waits on a force, adds nothing.
-pub fn Bases.runs(self) -> Size {
-  if @ended_by_force { return 0 }
-  min(@entries.count(entry => entry.status is :home), @runs_to_win else 4)
-}
-
-// Whether the runner is home with a run that counts.
-pub fn Bases.has_scored(self, who: Origin) -> Bool {
-  @entries[who].status is :home and @home_ahead_of(who) < @runs()
-}
-
-// Whether the runner is home with the winning run, which a force could still cancel.
-pub fn Bases.is_waiting_to_win(self, who: Origin) -> Bool {
-  @has_scored(who) and @runs_to_win == @home_ahead_of(who) + 1 and not @is_won()
-}
-
-fn Bases.home_ahead_of(self, who: Origin) -> Size {
-  @entries[who + 1..].count(entry => entry.status is :home)
 }
 
 // How the play ended for a runner, or none if nobody began there.

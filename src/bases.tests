@@ -244,10 +244,15 @@ test "a runner who gets home while the winning run waits adds no run" {
   bases.give_order(0, :hold)
   for who in [3, 2, 2] { bases.give_order(who, :send) }
   bases.run(200)
+  expect [3, 2].map(who => bases.ruling_on_run(who)) == [:waiting, :too_late]
+
+  var lost = copy bases
+  expect lost.put_out(0) and [3, 2].map(who => lost.ruling_on_run(who)) == [:canceled, :canceled]
+
   bases.give_order(0, :send)
   bases.run(100)
   expect bases.is_won() and bases.fates() == [:safe(1), none, :home, :home]
-  expect bases.runs() == 1 and bases.has_scored(3) and not bases.has_scored(2)
+  expect bases.runs() == 1 and [3, 2].map(who => bases.ruling_on_run(who)) == [:counts, :too_late]
 }
 
 // Under a fly, the runner from first is touching second, on the way to third or back to first.

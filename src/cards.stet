@@ -65,9 +65,11 @@ fn status(play: Play, who: Origin) -> Run {
   bases = play.bases
   (text, style): (Text, Style) = match bases.entries[who].status {
     :out => ("OUT", urgent)
-    :home if not bases.has_scored(who) => ("Home, but no run", dim)
-    :home if bases.is_waiting_to_win(who) => ("Home, waiting on a force", forced)
-    :home => ("HOME", Style { color: :green, bold: true })
+    :home => match bases.ruling_on_run(who) {
+      :counts => ("HOME", Style { color: :green, bold: true })
+      :waiting => ("Home, waiting on a force", forced)
+      :canceled | :too_late => ("Home, but no run", dim)
+    }
     _ if bases.is_cut_short() => ("Left on base", dim)
     _ if play.tick == 0 and who == 0 => ("At bat", Style {})
     _ if bases.entries[who].must_tag_up => ("MUST RETURN to {base_name(who)}", urgent)

@@ -1,6 +1,6 @@
 // A game: the last three innings, in which the player has a lead to overcome.
 import random { Rng }
-import ./bases { Bases, Outs, RunsToWin }
+import ./bases { Bases, Outs, RunsToWin, runs_unless_canceled }
 import ./fielders { Arm, Position }
 import ./hit { Hit }
 import ./play { Play }
@@ -128,10 +128,8 @@ pub fn Game.score(edit self, play: Play) {
   require play.is_over() and @result is none
 
   // Each runner who got home is a run, up to the winning one, unless the third out was a force.
-  spec got_home = play.bases.entries.count(entry => entry.status is :home)
   claim @runs
-    == old @runs
-      + if play.bases.ended_by_force { 0 } else { min(got_home, play.bases.runs_to_win else 4) }
+    == old @runs + if play.bases.ended_by_force { 0 } else { runs_unless_canceled(play.bases) }
 
   // The game is won as soon as the lead is taken, and is otherwise played to the last out.
   spec is_last_out = old @inning == 9 and play.bases.outs == 3
