@@ -2,7 +2,7 @@
 // This module knows nothing about fielders, and is only told what they do with the ball.
 part bases/runs
 
-import ./runner { Base, Runner, Speed, Spot, acceleration, leg }
+import ./runner { Base, Runner, Speed, Spot, acceleration, leg, min_speed }
 
 // A runner is known by the base where they began the play, so the batter is 0.
 pub type Origin = Int where 0 <= it <= 3
@@ -177,10 +177,12 @@ pub fn Bases.new(
   }
 }
 
+// An empty base has an entry too, so that an Origin is always an index. Its runner never moves, so
+// any speed would do.
 fn starting_on(base: Base, speed: Speed?) -> Entry {
   Entry {
     status: if speed is none { :absent } else { :running },
-    runner: Runner.new(base, speed else 110),
+    runner: Runner.new(base, speed else min_speed),
   }
 }
 
@@ -338,15 +340,8 @@ fn Bases.move(edit self, who: Origin) {
 // teammate.
 fn Bases.room(self, who: Origin) -> (Spot, Spot) {
   spot = @runner(who).spot
-  var low: Spot = @base_to_return_to(who) * leg, high: Spot = 4 * leg
-
-  // From a base there's no way but toward the goal, so one who's going the other way stops dead.
-  if @runner(who).is_on_base() {
-    goal = @runner(who).goal else @runner(who).last_base()
-    low = max(low, min(spot, goal * leg))
-    high = max(spot, goal * leg)
-  }
-
+  (back, forward) = @runner(who).leeway()
+  var low: Spot = max(back, @base_to_return_to(who) * leg), high: Spot = forward
   for other in 0..4 {
     if not @is_running(other) { continue }
     theirs = @runner(other).spot

@@ -9,10 +9,13 @@ pub const leg = 9000
 // The most that a runner can speed up or slow down in a tick.
 pub const acceleration = 8
 
+// The top speed of the slowest legs that a runner can have.
+pub const min_speed = 110
+
 // 0 is the batter's box, and 4 is home plate at the end of the trip.
 pub type Base = Int where 0 <= it <= 4
 pub type Spot = Int where 0 <= it <= 4 * leg
-pub type Speed = Int where 110 <= it <= 150
+pub type Speed = Int where min_speed <= it <= 150
 type Velocity = Int where -150 <= it <= 150
 
 pub data Runner {
@@ -88,14 +91,27 @@ pub fn Runner.step(edit self, low: Spot, high: Spot) {
   if @goal is none and @is_on_base() { @goal = @last_base() }
 }
 
-// A runner slides to a stop at the first base in the way, unless the goal lies beyond it.
+// A runner stops dead on a base, unless the goal lies beyond it. This half of that rule is for one
+// who's coming to a base, and `leeway` is for one who's already touching it.
 fn Runner.stopping_base(self, stride: Int) -> Base {
   if stride > 0 { return max(@next_base(), @goal else 0) }
   min(max(@spot - 1, 0) / leg, @goal else 4)
 }
 
+// The stretch that a runner may step within. From a base there's no way but toward the goal, so one
+// who's going any other way stops dead. Unlike `stopping_base`, this isn't part of `step`, because
+// `ticks_to` mustn't see it. Bases.room passes it in for the steps that are really taken.
+pub fn Runner.leeway(self) -> (Spot, Spot) {
+  if not @is_on_base() { return (0, 4 * leg) }
+  goal = (@goal else @last_base()) * leg
+  (min(@spot, goal), max(@spot, goal))
+}
+
 // How long it would take to reach `base` if the runner were told to now, with nobody in the way.
-// One who's crossing a base the other way is timed as having to brake, just like one who's past it.
+// The fielders go by this. It leaves out `leeway`, so one who's crossing a base the other way is
+// timed as having to brake, just like one who's past it. Otherwise a runner who's only rounding a
+// base would be timed as turning on the spot whenever a stride happened to end on it, and that
+// would change the fielders' choices in plays where nobody stops.
 pub fn Runner.ticks_to(self, base: Base) -> Size {
   var trial = Runner { ..self, goal: base }, ticks: Size = 0
   while trial.spot != base * leg {
