@@ -24,6 +24,7 @@ pub type Practice {
   // What has been done in this try, and not taken back.
   pub readonly moves: List<Move> = [],
 }
+  claim if @loaded is some(index) { index < @finished.size }
 
 // Opens on the last finished play, or else on the situation of the coming one.
 pub fn Practice.new(seed: Int, game: Game, take finished: List<Finished>) -> Practice {
